@@ -1,0 +1,28 @@
+# Notes
+
+## Open questions about the spec
+SPEC.md is a brief, so these were decided without the owner. Each changes the dates that come out.
+
+1. **When is work inspected?** Each task is inspected on its own, a given number of days after it's
+   finished. The tasks after it don't wait for the result, which is how work gets built on a defect.
+   There are no hold points, inspectors are never scarce, and they miss nothing.
+2. **What is "built on" a task?** Every task that has it as a prerequisite, directly or through
+   others, in any project. There's no prerequisite that only sets an order.
+3. **How much is redone?** All of a reopened task, unless its `rework_hours` says less.
+4. **Why do reported and true progress differ?** Only because of hidden defects. Contractors report
+   every hour that they worked and that hasn't been sent back, and never invent any.
+5. **What is the summer limit?** A cap on a day's outdoor hours. It defaults to 5 hours from 15 June
+   to 15 September, which is an 8-hour day less the three hours of the midday ban. The office should
+   confirm that, or supply its own.
+6. **Is a finished task waiting until it's inspected?** Yes, and those days have their own cause, so
+   a dashboard can leave them out.
+
+## Rules that must always hold
+1. A crew works on at most one task a day.
+2. Assignments never draw on defects that are still undiscovered.
+3. Every day that a task waits is charged to exactly one cause, and that cause is true.
+4. A failed inspection reopens the faulty task and the work built on it, and nothing else.
+5. Nobody works longer than the calendars allow, or outdoors beyond the hot season's limit, or on a
+   task whose prerequisites aren't finished.
+6. True progress is never ahead of reported progress, and is never taken back.
+7. The same portfolio and seed always give the same report.
