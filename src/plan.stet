@@ -1,0 +1,130 @@
+// A portfolio that has been checked, with its ids turned into indexes and its tasks ranked.
+
+import graph { Graph }
+import time { Date }
+import ./calendar { Calendar, HotSeason }
+import ./portfolio { Hours, Kind, Portfolio, Problem }
+
+pub data Plan {
+  hot_season: HotSeason,
+  calendars: List<Calendar>,
+  crews: List<Crew>,
+  // The crews of each trade, in the caller's order.
+  trades: List<List<Size>>,
+  projects: List<Project>,
+  // In the order in which they get crews, which also puts each after its prerequisites.
+  tasks: List<Task>,
+}
+  where every i, task in tasks {
+    every prerequisite in task.prerequisites { prerequisite < i }
+  }
+
+pub data Crew { id: Text, calendar: Size }
+pub data Project { id: Text, calendar: Size }
+
+pub data Task {
+  id: Text,
+  // Where the caller listed it.
+  position: Size,
+  project: Size,
+  trade: Size,
+  hours: Hours,
+  is_outdoor: Bool,
+  prerequisites: List<Size>,
+  earliest_start: Date?,
+}
+
+pub fn Plan.new(input: Portfolio) -> Plan {
+  calendar_ids = Ids(:calendar, input.calendars.map(calendar => calendar.id))
+  project_ids = Ids(:project, input.projects.map(project => project.id))
+  task_ids = Ids(:task, input.tasks.map(task => task.id))
+  _ = Ids(:crew, input.crews.map(crew => crew.id))
+
+  var crews = List<Crew>(), trades = List<List<Size>>(), trade_indexes = Map<Text, Size>()
+  for index, crew in input.crews {
+    crews.push(Crew { id: crew.id, calendar: calendar_ids.find(crew.calendar, :crew, crew.id) })
+    trade = trade_indexes.get_or_insert(crew.trade, trades.size)
+    if trade == trades.size { trades.push([]) }
+    trades[trade].push(index)
+  }
+
+  projects = input.projects.map(project => Project {
+    id: project.id,
+    calendar: calendar_ids.find(project.calendar, :project, project.id),
+  })
+
+  var tasks = List<Task>(), total_hours = 0
+  for position, task in input.tasks {
+    // Every later sum of hours is at most this one, or at most the hours that were worked.
+    total_hours = total_hours.checked_add(task.hours) else fail Problem.too_many_hours
+    trade = trade_indexes.get(task.trade) else fail Problem.no_crew(task.trade, task.id)
+    tasks.push(Task {
+      id: task.id,
+      position,
+      project: project_ids.find(task.project, :task, task.id),
+      trade,
+      hours: task.hours,
+      is_outdoor: task.is_outdoor,
+      prerequisites: task.prerequisites.map(id => task_ids.find(id, :task, task.id)),
+      earliest_start: task.earliest_start,
+    })
+  }
+
+  Plan {
+    hot_season: input.hot_season,
+    calendars: input.calendars,
+    crews,
+    trades,
+    projects,
+    tasks: ranked(tasks, input.projects.map(project => project.priority)),
+  }
+}
+
+// Finds where each id of one kind was listed.
+type Ids { kind: Kind, positions: Map<Text, Size> }
+
+fn Ids.new(kind: Kind, ids: [Text]) -> Ids {
+  var positions = Map<Text, Size>()
+  for position, id in ids {
+    if positions.has(id) { fail Problem.duplicate(kind, id) }
+    positions[id] = position
+  }
+
+  Ids { kind, positions }
+}
+
+fn Ids.find(self, id: Str, user_kind: Kind, user: Str) -> Size {
+  @positions.get(id) else fail Problem.unknown(@kind, id, user_kind, user)
+}
+
+// Sorts tasks by priority, then by the longest chain of hours that starts with each, and then by
+// position. A task takes the highest priority of any that's built on it, or a minor project could
+// hold up a major one. So a prerequisite always outranks the tasks that need it.
+fn ranked(take tasks: List<Task>, project_priorities: [Int]) -> List<Task> {
+  needs = Graph.of(tasks, (edit edges, task) => {
+    for prerequisite in task.prerequisites { edges.add(prerequisite) }
+  })
+
+  prerequisites_first = needs.reverse_toposort() catch cycle {
+    fail Problem.cycle(cycle.nodes.map(node => tasks[node].id))
+  }
+
+  var priorities = tasks.map(task => project_priorities[task.project])
+  var chains: List<Int> = tasks.map(task => Int(task.hours))
+  for node in reverse prerequisites_first {
+    for prerequisite in tasks[node].prerequisites {
+      priorities[prerequisite] = max(priorities[prerequisite], priorities[node])
+      chains[prerequisite] = max(chains[prerequisite], tasks[prerequisite].hours + chains[node])
+    }
+  }
+
+  tasks.sort_by(task => (-i128(priorities[task.position]), -chains[task.position]))
+
+  var ranks = List<Size>.filled(tasks.size, 0)
+  for rank, task in tasks { ranks[task.position] = rank }
+  for edit task in tasks {
+    for edit prerequisite in task.prerequisites { prerequisite = ranks[prerequisite] }
+  }
+
+  tasks
+}

@@ -1,0 +1,65 @@
+// What the caller supplies. Its parts name each other by id.
+
+import json { Json }
+import time { Date }
+import ./calendar { Calendar, HotSeason, midday_ban }
+
+pub type Id = Text where not it.is_empty(), "can't be empty"
+pub type Hours = Int where it >= 1
+
+pub data Portfolio is Json {
+  // The first day to play.
+  first_day: Date,
+  // Play stops after this day, even if work is left.
+  last_day: Date,
+  hot_season: HotSeason = midday_ban,
+  calendars: List<Calendar> = [],
+  crews: List<Crew> = [],
+  projects: List<Project> = [],
+  tasks: List<Task> = [],
+} where first_day <= last_day, "has a last_day before its first_day"
+
+pub data Crew is Json { id: Id, trade: Id, calendar: Id }
+
+pub data Project is Json {
+  id: Id,
+  // When the site is open.
+  calendar: Id,
+  // A project with a higher number gets crews first.
+  priority: Int = 0,
+}
+
+pub data Task is Json {
+  id: Id,
+  project: Id,
+  trade: Id,
+  // How long it takes one crew.
+  hours: Hours,
+  is_outdoor: Bool = false,
+  // The tasks that this one is built on, which may be in other projects.
+  prerequisites: List<Id> = [],
+  earliest_start: Date? = none,
+}
+
+pub type Kind = calendar | crew | project | task
+
+// Why a portfolio can't be played.
+pub type Problem =
+  | duplicate(kind: Kind, id: Text)
+  | unknown(kind: Kind, id: Text, user_kind: Kind, user: Text)
+  | no_crew(trade: Text, task: Text)
+  | cycle(tasks: List<Text>)
+  | too_many_hours
+
+Problem is Shown {
+  fn text(self) -> Text {
+    match self {
+      :duplicate(kind, id) => "two {kind.name}s have the id \"{id}\""
+      :unknown(kind, id, user_kind, user) =>
+        "{user_kind.name} \"{user}\" names {kind.name} \"{id}\", which doesn't exist"
+      :no_crew(trade, task) => "task \"{task}\" needs the trade \"{trade}\", which no crew has"
+      :cycle(tasks) => "these tasks need each other in a circle: {tasks.join(", ")}"
+      :too_many_hours => "the tasks' hours add up to more than a 64-bit number holds"
+    }
+  }
+}
