@@ -1,0 +1,88 @@
+// Decides each morning which crew goes where, and why each other task waits.
+
+import time { Date }
+import ./board { Progress }
+import ./calendar { DayHours }
+import ./plan { Plan, Task }
+
+// What the calendars and the season allow on one date.
+pub data Day { date: Date, calendar_hours: List<DayHours>, outdoor_hours: DayHours }
+
+// What one task does on one day.
+pub type Activity = worked(Shift) | waited(Cause) | done
+
+pub data Shift {
+  crew: Size,
+  hours: DayHours,
+  // How much longer this crew would have worked outside the hot season.
+  hours_lost_to_heat: DayHours,
+}
+
+// If several causes apply, the day is charged to the first of them here.
+pub type Cause = earliest_start | prerequisite(Size) | site_closed | heat | crews_off | crews_busy
+
+pub fn Day.new(plan: Plan, date: Date) -> Day {
+  Day {
+    date,
+    calendar_hours: plan.calendars.map(calendar => calendar.hours_on(date)),
+    outdoor_hours: plan.hot_season.outdoor_hours_on(date),
+  }
+}
+
+pub fn Day.site_hours(self, plan: Plan, task: Task) -> DayHours {
+  @calendar_hours[plan.projects[task.project].calendar]
+}
+
+fn Day.crew_hours(self, plan: Plan, crew: Size) -> DayHours {
+  @calendar_hours[plan.crews[crew].calendar]
+}
+
+// Returns each task's activity for the day. Tasks pick their crews in the plan's order.
+pub fn assign(plan: Plan, board: [Progress], day: Day) -> List<Activity> {
+  var activities = List<Activity>(), is_busy = List.filled(plan.crews.size, false)
+  for index in 0..plan.tasks.size {
+    activity = activity_of(plan, board, day, index, is_busy)
+    if activity is :worked(shift) { is_busy[shift.crew] = true }
+    activities.push(activity)
+  }
+
+  activities
+}
+
+fn activity_of(plan: Plan, board: [Progress], day: Day, index: Size, is_busy: [Bool]) -> Activity {
+  task = plan.tasks[index]
+  if board[index].stage is :finished(_) { return :done }
+  if obstacle(plan, board, day, task) is some(cause) { return :waited(cause) }
+
+  hours_left = task.hours - board[index].hours_done
+  if best_shift(plan, day, task, hours_left, is_busy) is some(shift) { return :worked(shift) }
+  is_any_on_duty = plan.trades[task.trade].any(crew => day.crew_hours(plan, crew) > 0)
+  :waited(if is_any_on_duty { :crews_busy } else { :crews_off })
+}
+
+// Returns what would stop an unfinished task today even if it had a crew.
+fn obstacle(plan: Plan, board: [Progress], day: Day, task: Task) -> Cause? {
+  if task.earliest_start is some(start) and day.date < start { return :earliest_start }
+  for prerequisite in task.prerequisites {
+    if board[prerequisite].stage is :unfinished { return :prerequisite(prerequisite) }
+  }
+
+  if day.site_hours(plan, task) == 0 { return :site_closed }
+  if task.is_outdoor and day.outdoor_hours == 0 { return :heat }
+  none
+}
+
+// Picks the free crew that can put in the most hours, or the first listed if several can.
+fn best_shift(plan: Plan, day: Day, task: Task, hours_left: Int, is_busy: [Bool]) -> Shift? {
+  var best: Shift? = none
+  for crew in plan.trades[task.trade] {
+    if is_busy[crew] { continue }
+    full_hours = min(hours_left, min(day.site_hours(plan, task), day.crew_hours(plan, crew)))
+    hours = if task.is_outdoor { min(full_hours, day.outdoor_hours) } else { full_hours }
+    if hours > (best?.hours else 0) {
+      best = Shift { crew, hours, hours_lost_to_heat: full_hours - hours }
+    }
+  }
+
+  best
+}
