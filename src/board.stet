@@ -12,3 +12,5 @@ pub fn Progress.add_work(edit self, task: Task, hours: DayHours, date: Date) {
   @hours_done += hours
   if @hours_done == task.hours { @stage = :finished(date) }
 }
+
+pub fn Progress.is_done(self) -> Bool { @stage is :finished(_) }

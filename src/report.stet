@@ -1,0 +1,131 @@
+// What the caller gets back, with ids and dates in place of indexes.
+
+import json { Json }
+import time { Date }
+import ./dispatch { Activity }
+import ./plan { Plan }
+import ./simulation { History }
+
+pub data Report is Json {
+  first_day: Date,
+  // The last day that was played.
+  last_day: Date,
+  // False if the portfolio's last_day came first.
+  is_complete: Bool,
+  // Both lists are in the caller's order.
+  projects: List<ProjectReport>,
+  tasks: List<TaskReport>,
+}
+
+pub data ProjectReport is Json {
+  id: Text,
+  total_hours: Int,
+  // Progress at the end of each day, from first_day to last_day.
+  reported_hours: List<Int>,
+  // The first day on which the contractor could say that every task was finished.
+  reported_finish: Date?,
+}
+
+pub data TaskReport is Json {
+  id: Text,
+  // Each day from first_day to last_day is in exactly one of these.
+  periods: List<Period> = [],
+  // A cause that never applied is left out.
+  waiting_days: Map<Text, Int> = Map(),
+  hours_worked: Int = 0,
+  hours_lost_to_heat: Int = 0,
+}
+
+// A run of days on which a task did the same thing. It includes both of its ends.
+pub data Period is Json {
+  first: Date,
+  last: Date,
+  state: State,
+  // These three are for a task that's working.
+  crew: Text? = none,
+  hours_per_day: Int? = none,
+  heat_loss_per_day: Int? = none,
+  // These two are for a task that's waiting. The blocker is the task that it's waiting for, if any.
+  cause: Cause? = none,
+  blocker: Text? = none,
+}
+
+pub type State = working | waiting | done
+pub type Cause = earliest_start | prerequisite | site_closed | heat | crews_off | crews_busy
+
+pub fn Report.new(plan: Plan, history: History) -> Report {
+  as_listed =
+    List.filled_by(plan.tasks.size, index => index).sorted_by(index => plan.tasks[index].position)
+  Report {
+    first_day: history.first_day,
+    last_day: history.last_day,
+    is_complete: history.board.all(progress => progress.is_done()),
+    projects: List.filled_by(plan.projects.size, index => project_report(plan, history, index)),
+    tasks: as_listed.map(index => task_report(plan, history, index)),
+  }
+}
+
+fn project_report(plan: Plan, history: History, project: Size) -> ProjectReport {
+  curve = history.curves[project]
+  total_hours = plan.tasks.sum(task => if task.project == project { task.hours } else { 0 })
+  ProjectReport {
+    id: plan.projects[project].id,
+    total_hours,
+    reported_hours: curve.reported_hours,
+    reported_finish: curve.reported_hours.find(total_hours).map(day => date_of(history, day)),
+  }
+}
+
+fn task_report(plan: Plan, history: History, index: Size) -> TaskReport {
+  var report = TaskReport { id: plan.tasks[index].id }, day = 0
+  for span in history.timelines[index].spans {
+    first = date_of(history, day)
+    day += span.day_count
+    period = period_of(plan, span.activity, first, date_of(history, day - 1))
+    if period.cause is some(cause) {
+      report.waiting_days.get_or_insert(cause.name, 0) += span.day_count
+    }
+
+    if span.activity is :worked(shift) {
+      report.hours_worked += shift.hours * span.day_count
+      report.hours_lost_to_heat += shift.hours_lost_to_heat * span.day_count
+    }
+
+    report.periods.push(period)
+  }
+
+  report
+}
+
+fn period_of(plan: Plan, activity: Activity, first: Date, last: Date) -> Period {
+  match activity {
+    :worked(shift) => Period {
+      first,
+      last,
+      state: :working,
+      crew: plan.crews[shift.crew].id,
+      hours_per_day: shift.hours,
+      heat_loss_per_day: shift.hours_lost_to_heat,
+    }
+    :waited(waited_for) => {
+      (cause, blocker) = describe(plan, waited_for)
+      Period { first, last, state: :waiting, cause, blocker }
+    }
+    :done => Period { first, last, state: :done }
+  }
+}
+
+fn describe(plan: Plan, cause: dispatch.Cause) -> (Cause, Text?) {
+  match cause {
+    :earliest_start => (:earliest_start, none)
+    :prerequisite(blocker) => (:prerequisite, plan.tasks[blocker].id)
+    :site_closed => (:site_closed, none)
+    :heat => (:heat, none)
+    :crews_off => (:crews_off, none)
+    :crews_busy => (:crews_busy, none)
+  }
+}
+
+fn date_of(history: History, day: Int) -> Date {
+  history.first_day.plus_days(day) else panic("a day that was played has a date")
+}

@@ -1,0 +1,59 @@
+// Plays the days one after another, and keeps a record of them.
+
+import time { Date }
+import ./board { Progress }
+import ./dispatch { Activity, Day }
+import ./plan { Plan }
+import ./timeline { Timeline }
+
+pub data History {
+  first_day: Date,
+  last_day: Date,
+  // As it stood at the end of the last day.
+  board: List<Progress>,
+  // One for each task, in the plan's order.
+  timelines: List<Timeline>,
+  // One for each project.
+  curves: List<Curve>,
+}
+
+// A project's progress in hours, at the end of each day.
+pub data Curve { reported_hours: List<Int> = [] }
+
+// Plays until everything is done, or to the end of `last_day`.
+pub fn play(plan: Plan, first_day: Date, last_day: Date) -> History {
+  require first_day <= last_day
+
+  var board = List.filled(plan.tasks.size, Progress {})
+  var timelines = List.filled(plan.tasks.size, Timeline())
+  var curves = List.filled(plan.projects.size, Curve {})
+  var date = first_day
+  loop {
+    activities = work(plan, edit board, Day(plan, date))
+    for index, activity in activities { timelines[index].add_day(activity) }
+    extend_curves(plan, board, edit curves)
+
+    if date == last_day or board.all(progress => progress.is_done()) { break }
+    date = date.plus_days(1) else panic("the day after one before last_day is a date")
+  }
+
+  History { first_day, last_day: date, board, timelines, curves }
+}
+
+// Sends the crews out, and adds their hours to the board.
+fn work(plan: Plan, edit board: [Progress], day: Day) -> List<Activity> {
+  activities = dispatch.assign(plan, board, day)
+  for index, activity in activities {
+    if activity is :worked(shift) {
+      board[index].add_work(plan.tasks[index], shift.hours, day.date)
+    }
+  }
+
+  activities
+}
+
+fn extend_curves(plan: Plan, board: [Progress], edit curves: [Curve]) {
+  var reported_hours = List.filled(curves.size, 0)
+  for index, task in plan.tasks { reported_hours[task.project] += board[index].hours_done }
+  for project in 0..curves.size { curves[project].reported_hours.push(reported_hours[project]) }
+}
