@@ -1,5 +1,6 @@
 // Plays a portfolio of construction projects forward day by day.
 
+import json
 import ./src/plan { Plan }
 import ./src/portfolio { Portfolio, Problem }
 import ./src/report { Report }
@@ -8,4 +9,15 @@ import ./src/simulation
 pub fn simulate(input: Portfolio) -> Report fails Problem {
   checked = Plan(input)
   Report(checked, simulation.play(checked, input.first_day, input.last_day))
+}
+
+// Why a request can't be played, in words for whoever supplied it.
+pub data Refusal { message: Text }
+
+// Takes a Portfolio and returns its Report, both as JSON. A field that Portfolio doesn't have is
+// refused, since a misspelled one would silently change the dates.
+export fn simulate_json(request: [u8]) -> Text fails Refusal {
+  input = json.decode_strict<Portfolio>(request) catch e { fail Refusal { message: "{e}" } }
+  played = simulate(input) catch problem { fail Refusal { message: "{problem}" } }
+  json.encode(played)
 }

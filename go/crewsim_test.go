@@ -1,0 +1,107 @@
+package crewsim
+
+import (
+	"errors"
+	"reflect"
+	"testing"
+	"time"
+)
+
+// school starts on Sunday 13 June, two days before the hot season, with one crew.
+func school() Portfolio {
+	return Portfolio{
+		FirstDay:  "2027-06-13",
+		LastDay:   "2027-12-31",
+		Calendars: []Calendar{{ID: "standard", Week: Week{Sunday: 8, Monday: 8, Tuesday: 8, Wednesday: 8, Thursday: 8}}},
+		Crews:     []Crew{{ID: "البناؤون", Trade: "mason", Calendar: "standard"}},
+		Projects:  []Project{{ID: "school", Calendar: "standard"}},
+		Tasks: []Task{
+			{ID: "slab", Project: "school", Trade: "mason", Hours: 26, IsOutdoor: true},
+			{ID: "walls", Project: "school", Trade: "mason", Hours: 16, Prerequisites: []string{"slab"}},
+		},
+	}
+}
+
+func mustSimulate(t *testing.T, portfolio Portfolio) *Report {
+	t.Helper()
+	report, err := Simulate(portfolio)
+	if err != nil {
+		t.Fatal(err)
+	}
+	return report
+}
+
+func expectEqual[T any](t *testing.T, got, want T) {
+	t.Helper()
+	if !reflect.DeepEqual(got, want) {
+		t.Errorf("\n got %+v\nwant %+v", got, want)
+	}
+}
+
+func TestReportReachesGo(t *testing.T) {
+	report := mustSimulate(t, school())
+	expectEqual(t, report.IsComplete, true)
+	expectEqual(t, report.Projects[0].ReportedHours, []int{8, 16, 21, 26, 34, 34, 34, 42})
+	expectEqual(t, report.Projects[0].ReportedFinish, "2027-06-20")
+	expectEqual(t, report.Tasks[0].HoursLostToHeat, 3)
+	expectEqual(t, report.Tasks[1].WaitingDays, map[Cause]int{Prerequisite: 4, SiteClosed: 2})
+	expectEqual(t, report.Tasks[1].Periods, []Period{
+		{First: "2027-06-13", Last: "2027-06-16", State: Waiting, Cause: Prerequisite, Blocker: "slab"},
+		{First: "2027-06-17", Last: "2027-06-17", State: Working, Crew: "البناؤون", HoursPerDay: 8},
+		{First: "2027-06-18", Last: "2027-06-19", State: Waiting, Cause: SiteClosed},
+		{First: "2027-06-20", Last: "2027-06-20", State: Working, Crew: "البناؤون", HoursPerDay: 8},
+	})
+}
+
+func TestOptionalFieldsReachTheLibrary(t *testing.T) {
+	portfolio := school()
+	portfolio.HotSeason = &HotSeason{First: MonthDay{time.June, 15}, Last: MonthDay{time.June, 17}}
+	portfolio.Calendars = append(portfolio.Calendars, portfolio.Calendars[0])
+	portfolio.Calendars[1].ID = "leave"
+	portfolio.Calendars[1].Limits = []Limit{{First: "2027-06-20", Last: "2027-06-21"}}
+	portfolio.Crews[0].Calendar = "leave"
+	portfolio.Tasks[0].EarliestStart = DateOf(time.Date(2027, time.June, 14, 23, 0, 0, 0, time.UTC))
+	portfolio.Projects = append(portfolio.Projects, Project{ID: "clinic", Calendar: "standard", Priority: 1})
+	portfolio.Tasks = append(portfolio.Tasks, Task{ID: "ward", Project: "clinic", Trade: "mason", Hours: 16})
+
+	expectEqual(t, mustSimulate(t, portfolio).Tasks[0].WaitingDays,
+		map[Cause]int{EarliestStart: 1, CrewsBusy: 1, Heat: 3, SiteClosed: 4, CrewsOff: 2})
+}
+
+func TestBadPortfolioIsRefused(t *testing.T) {
+	for message, spoil := range map[string]func(*Portfolio){
+		`two tasks have the id "slab"`:                           func(p *Portfolio) { p.Tasks[1].ID = "slab" },
+		`task "slab" names project "mall", which doesn't exist`:  func(p *Portfolio) { p.Tasks[0].Project = "mall" },
+		`task "slab" needs the trade "diver", which no crew has`: func(p *Portfolio) { p.Tasks[0].Trade = "diver" },
+		`these tasks need each other in a circle: slab, walls`:   func(p *Portfolio) { p.Tasks[0].Prerequisites = []string{"walls"} },
+		`"tasks[1].hours": must be at least 1`:                   func(p *Portfolio) { p.Tasks[1].Hours = 0 },
+		`"calendars[0].week.friday": must be 0 to 24`:            func(p *Portfolio) { p.Calendars[0].Week.Friday = 25 },
+		`"first_day": must be a date, such as 2026-01-02`:        func(p *Portfolio) { p.FirstDay = "2027-02-29" },
+		`has a last_day before its first_day`:                    func(p *Portfolio) { p.LastDay = "2026-01-01" },
+		`"crews[0].id": can't be empty`:                          func(p *Portfolio) { p.Crews[0].ID = "" },
+		`"hot_season.first": isn't a day of the year`: func(p *Portfolio) {
+			p.HotSeason = &HotSeason{First: MonthDay{time.June, 31}, Last: MonthDay{time.July, 1}}
+		},
+		`"calendars[0].limits[0]": ends before it begins`: func(p *Portfolio) { p.Calendars[0].Limits = []Limit{{First: "2027-06-21", Last: "2027-06-20"}} },
+	} {
+		portfolio := school()
+		spoil(&portfolio)
+		_, err := Simulate(portfolio)
+		expectRefusal(t, err, message)
+	}
+}
+
+func TestBadJSONIsRefused(t *testing.T) {
+	_, err := SimulateJSON(nil)
+	expectRefusal(t, err, `must be JSON, but is empty`)
+	_, err = SimulateJSON([]byte(`{"first_day":"2027-01-01","last_day":"2027-01-01","task":[]}`))
+	expectRefusal(t, err, `line 1: task isn't allowed here. Did you mean tasks?`)
+}
+
+func expectRefusal(t *testing.T, err error, message string) {
+	t.Helper()
+	var refusal *InputError
+	if !errors.As(err, &refusal) || refusal.Message != message {
+		t.Errorf("got %v, want a refusal that says: %s", err, message)
+	}
+}

@@ -1,0 +1,3 @@
+module crewsim
+
+go 1.22

@@ -1,0 +1,2 @@
+#include "lib/crewsim_rt.c"
+#include "lib/crewsim_try.c"

@@ -1,0 +1,70 @@
+package crewsim
+
+// A Report says what happened from FirstDay to LastDay, which is the last day that was played.
+type Report struct {
+	FirstDay Date `json:"first_day"`
+	LastDay  Date `json:"last_day"`
+	// IsComplete is false if the portfolio's LastDay came first.
+	IsComplete bool `json:"is_complete"`
+	// Projects and Tasks are in the portfolio's order.
+	Projects []ProjectReport `json:"projects"`
+	Tasks    []TaskReport    `json:"tasks"`
+}
+
+// A ProjectReport has a project's progress. A date that wasn't reached is empty.
+type ProjectReport struct {
+	ID         string `json:"id"`
+	TotalHours int    `json:"total_hours"`
+	// ReportedHours has the progress at the end of each day, starting with FirstDay.
+	ReportedHours []int `json:"reported_hours"`
+	// ReportedFinish is the first day on which the contractor could say that every task was finished.
+	ReportedFinish Date `json:"reported_finish,omitempty"`
+}
+
+// A TaskReport accounts for all of a task's days.
+type TaskReport struct {
+	ID string `json:"id"`
+	// Each day from FirstDay to LastDay is in exactly one of the Periods.
+	Periods         []Period      `json:"periods"`
+	WaitingDays     map[Cause]int `json:"waiting_days"`
+	HoursWorked     int           `json:"hours_worked"`
+	HoursLostToHeat int           `json:"hours_lost_to_heat"`
+}
+
+// A Period is a run of days on which a task did the same thing. It includes First and Last.
+type Period struct {
+	First Date  `json:"first"`
+	Last  Date  `json:"last"`
+	State State `json:"state"`
+
+	// These are for a task that is Working. HeatLossPerDay is how many more hours its crew
+	// would have put in outside the hot season.
+	Crew           string `json:"crew,omitempty"`
+	HoursPerDay    int    `json:"hours_per_day,omitempty"`
+	HeatLossPerDay int    `json:"heat_loss_per_day,omitempty"`
+
+	// These are for a task that is Waiting. Blocker is the task that it waits for, if any.
+	Cause   Cause  `json:"cause,omitempty"`
+	Blocker string `json:"blocker,omitempty"`
+}
+
+// A State is what a task does on a day.
+type State string
+
+const (
+	Working State = "working"
+	Waiting State = "waiting"
+	Done    State = "done"
+)
+
+// A Cause is why a task waited. If several apply, the day is charged to the first of them here.
+type Cause string
+
+const (
+	EarliestStart Cause = "earliest_start" // Its EarliestStart hasn't come.
+	Prerequisite  Cause = "prerequisite"   // A prerequisite isn't finished.
+	SiteClosed    Cause = "site_closed"    // Its project's calendar has no hours today.
+	Heat          Cause = "heat"           // It's outdoors, and the hot season allows no hours.
+	CrewsOff      Cause = "crews_off"      // No crew of its trade works today.
+	CrewsBusy     Cause = "crews_busy"     // All that do are on tasks that rank higher.
+)
