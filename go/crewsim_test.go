@@ -78,6 +78,7 @@ func TestBadPortfolioIsRefused(t *testing.T) {
 		`"calendars[0].week.friday": must be 0 to 24`:            func(p *Portfolio) { p.Calendars[0].Week.Friday = 25 },
 		`"first_day": must be a date, such as 2026-01-02`:        func(p *Portfolio) { p.FirstDay = "2027-02-29" },
 		`has a last_day before its first_day`:                    func(p *Portfolio) { p.LastDay = "2026-01-01" },
+		`"tasks[1]": has more rework_hours than hours`:           func(p *Portfolio) { p.Tasks[1].ReworkHours = 17 },
 		`"crews[0].id": can't be empty`:                          func(p *Portfolio) { p.Crews[0].ID = "" },
 		`"hot_season.first": isn't a day of the year`: func(p *Portfolio) {
 			p.HotSeason = &HotSeason{First: MonthDay{time.June, 31}, Last: MonthDay{time.July, 1}}

@@ -89,4 +89,6 @@ type Task struct {
 	// Prerequisites are the tasks that this one is built on, which may be in other projects.
 	Prerequisites []string `json:"prerequisites,omitempty"`
 	EarliestStart Date     `json:"earliest_start,omitempty"`
+	// The last ReworkHours of its Hours are lost when it's reopened. If this is 0, they all are.
+	ReworkHours int `json:"rework_hours,omitempty"`
 }

@@ -62,6 +62,7 @@ type Cause string
 
 const (
 	EarliestStart Cause = "earliest_start" // Its EarliestStart hasn't come.
+	Rework        Cause = "rework"         // A prerequisite has hours that were sent back and aren't made up yet.
 	Prerequisite  Cause = "prerequisite"   // A prerequisite isn't finished.
 	SiteClosed    Cause = "site_closed"    // Its project's calendar has no hours today.
 	Heat          Cause = "heat"           // It's outdoors, and the hot season allows no hours.

@@ -2,15 +2,44 @@
 
 import time { Date }
 import ./calendar { DayHours }
-import ./plan { Task }
+import ./plan { Plan, Task }
 
 pub type Stage = unfinished | finished(on: Date)
 
-pub data Progress { stage: Stage = :unfinished, hours_done: Int = 0 }
+pub data Progress {
+  stage: Stage = :unfinished,
+  hours_done: Int = 0,
+  // Hours that were sent back, and haven't been worked again yet.
+  hours_to_redo: Int = 0,
+}
+
+// The hours that one task lost to a failed inspection.
+pub data Loss { task: Size, hours: Int }
 
 pub fn Progress.add_work(edit self, task: Task, hours: DayHours, date: Date) {
   @hours_done += hours
+  @hours_to_redo -= min(@hours_to_redo, hours)
   if @hours_done == task.hours { @stage = :finished(date) }
 }
 
 pub fn Progress.is_done(self) -> Bool { @stage is :finished(_) }
+
+// Sends back the faulty task and all the work that's built on it. Returns what each of them lost.
+pub fn reopen(plan: Plan, edit board: [Progress], faulty: Size) -> List<Loss> {
+  var losses = List<Loss>()
+  for index, is_affected in plan.downstream(task => task == faulty) {
+    hours = board[index].hours_done - plan.tasks[index].safe_hours
+    if is_affected and hours > 0 {
+      board[index].send_back(hours)
+      losses.push(Loss { task: index, hours })
+    }
+  }
+
+  losses
+}
+
+fn Progress.send_back(edit self, hours: Int) {
+  @stage = :unfinished
+  @hours_done -= hours
+  @hours_to_redo += hours
+}

@@ -19,7 +19,14 @@ pub data Shift {
 }
 
 // If several causes apply, the day is charged to the first of them here.
-pub type Cause = earliest_start | prerequisite(Size) | site_closed | heat | crews_off | crews_busy
+pub type Cause =
+  | earliest_start
+  | rework(Size)
+  | prerequisite(Size)
+  | site_closed
+  | heat
+  | crews_off
+  | crews_busy
 
 pub fn Day.new(plan: Plan, date: Date) -> Day {
   Day {
@@ -63,6 +70,10 @@ fn activity_of(plan: Plan, board: [Progress], day: Day, index: Size, is_busy: [B
 // Returns what would stop an unfinished task today even if it had a crew.
 fn obstacle(plan: Plan, board: [Progress], day: Day, task: Task) -> Cause? {
   if task.earliest_start is some(start) and day.date < start { return :earliest_start }
+  for prerequisite in task.prerequisites {
+    if board[prerequisite].hours_to_redo > 0 { return :rework(prerequisite) }
+  }
+
   for prerequisite in task.prerequisites {
     if board[prerequisite].stage is :unfinished { return :prerequisite(prerequisite) }
   }

@@ -74,3 +74,14 @@ test "a closed site is told apart from crews that are off" {
   input.projects[1].calendar = "fridays"
   expect first_morning(input, winter_friday) == [:waited(:crews_off), :waited(:site_closed)]
 }
+
+test "a wait is charged to rework only until the lost hours are made up" {
+  plan =
+    Plan(portfolio_of([task("road", 40), task("slab", 24), task("walls", 8, ["road", "slab"])]))
+  day = Day(plan, date(winter_sunday))
+  var board = [Progress {}, Progress { hours_to_redo: 8 }, Progress {}]
+  board[1].add_work(plan.tasks[1], 7, day.date)
+  expect assign(plan, board, day)[2] == :waited(:rework(1))
+  board[1].add_work(plan.tasks[1], 7, day.date)
+  expect assign(plan, board, day)[2] == :waited(:prerequisite(0))
+}

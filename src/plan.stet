@@ -29,10 +29,12 @@ pub data Task {
   project: Size,
   trade: Size,
   hours: Hours,
+  // The first so many of its hours survive when it's reopened.
+  safe_hours: Int,
   is_outdoor: Bool,
   prerequisites: List<Size>,
   earliest_start: Date?,
-}
+} where 0 <= safe_hours < hours
 
 pub fn Plan.new(input: Portfolio) -> Plan {
   calendar_ids = Ids(:calendar, input.calendars.map(calendar => calendar.id))
@@ -64,6 +66,7 @@ pub fn Plan.new(input: Portfolio) -> Plan {
       project: project_ids.find(task.project, :task, task.id),
       trade,
       hours: task.hours,
+      safe_hours: task.hours - (task.rework_hours else task.hours),
       is_outdoor: task.is_outdoor,
       prerequisites: task.prerequisites.map(id => task_ids.find(id, :task, task.id)),
       earliest_start: task.earliest_start,
@@ -78,6 +81,16 @@ pub fn Plan.new(input: Portfolio) -> Plan {
     projects,
     tasks: ranked(tasks, input.projects.map(project => project.priority)),
   }
+}
+
+// Marks the tasks that pass `is_source`, and every task that's built on one of them.
+pub fn Plan.downstream(self, is_source: fn(Size) -> Bool) -> List<Bool> {
+  var is_marked = List<Bool>()
+  for index, task in @tasks {
+    is_marked.push(is_source(index) or task.prerequisites.any(earlier => is_marked[earlier]))
+  }
+
+  is_marked
 }
 
 // Finds where each id of one kind was listed.

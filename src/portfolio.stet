@@ -39,7 +39,9 @@ pub data Task is Json {
   // The tasks that this one is built on, which may be in other projects.
   prerequisites: List<Id> = [],
   earliest_start: Date? = none,
-}
+  // The last so many of its hours are lost when it's reopened. By default, they all are.
+  rework_hours: Hours? = none,
+} where (rework_hours else hours) <= hours, "has more rework_hours than hours"
 
 pub type Kind = calendar | crew | project | task
 

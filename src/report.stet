@@ -51,7 +51,15 @@ pub data Period is Json {
 }
 
 pub type State = working | waiting | done
-pub type Cause = earliest_start | prerequisite | site_closed | heat | crews_off | crews_busy
+
+pub type Cause =
+  | earliest_start
+  | rework
+  | prerequisite
+  | site_closed
+  | heat
+  | crews_off
+  | crews_busy
 
 pub fn Report.new(plan: Plan, history: History) -> Report {
   as_listed =
@@ -118,6 +126,7 @@ fn period_of(plan: Plan, activity: Activity, first: Date, last: Date) -> Period 
 fn describe(plan: Plan, cause: dispatch.Cause) -> (Cause, Text?) {
   match cause {
     :earliest_start => (:earliest_start, none)
+    :rework(blocker) => (:rework, plan.tasks[blocker].id)
     :prerequisite(blocker) => (:prerequisite, plan.tasks[blocker].id)
     :site_closed => (:site_closed, none)
     :heat => (:heat, none)
