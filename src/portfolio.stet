@@ -6,8 +6,11 @@ import ./calendar { Calendar, HotSeason, midday_ban }
 
 pub type Id = Text where not it.is_empty(), "can't be empty"
 pub type Hours = Int where it >= 1
+pub type Chance = F64 where 0.0 <= it <= 1.0
 
 pub data Portfolio is Json {
+  // Decides which work is faulty.
+  seed: u64 = 0,
   // The first day to play.
   first_day: Date,
   // Play stops after this day, even if work is left.
@@ -39,6 +42,8 @@ pub data Task is Json {
   // The tasks that this one is built on, which may be in other projects.
   prerequisites: List<Id> = [],
   earliest_start: Date? = none,
+  // How likely it is to fail each time that it's inspected.
+  defect_chance: Chance = 0.0,
   // The last so many of its hours are lost when it's reopened. By default, they all are.
   rework_hours: Hours? = none,
 } where (rework_hours else hours) <= hours, "has more rework_hours than hours"

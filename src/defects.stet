@@ -1,0 +1,39 @@
+// The hidden defects. Only this module knows the seed and the odds, which is what keeps them from
+// the plan, the board and the code that assigns crews.
+
+import random
+import ./plan { Plan }
+import ./portfolio { Chance, Portfolio }
+
+// One lottery for each task, in the plan's order.
+pub type Defects { lotteries: List<Lottery> }
+
+// The key comes from the seed and the task's id alone. So if the office adds a crew or moves a
+// task to see what would happen, the same defects are still there to be found.
+data Lottery { key: u64, chance: Chance }
+
+pub fn Defects.plant(input: Portfolio, plan: Plan) -> Defects {
+  var rng = random.new(input.seed)
+  seed_key = rng.next()
+  Defects {
+    lotteries: plan.tasks.map(task => Lottery {
+      key: seed_key ^ fnv1a(task.id),
+      chance: input.tasks[task.position].defect_chance,
+    }),
+  }
+}
+
+// Says whether the work that a task does for its next inspection is faulty. A mistake is only put
+// right once an inspector has pointed it out, so work that's torn out before that repeats it.
+pub fn Defects.is_faulty(self, task: Size, inspections_so_far: Int) -> Bool {
+  lottery = @lotteries[task]
+  var rng = random.stream(lottery.key, inspections_so_far)
+  rng.float() < lottery.chance
+}
+
+// A fixed hash, so that a seed means the same in every build.
+fn fnv1a(bytes: [u8]) -> u64 {
+  var hash: u64 = 0xcbf2_9ce4_8422_2325
+  for byte in bytes { hash = (hash ^ u64(byte)) *% 0x100_0000_01b3 }
+  hash
+}
