@@ -1,6 +1,7 @@
 // Plays a portfolio of construction projects forward day by day.
 
 import json
+import ./src/defects { Defects }
 import ./src/plan { Plan }
 import ./src/portfolio { Portfolio, Problem }
 import ./src/report { Report }
@@ -8,7 +9,8 @@ import ./src/simulation
 
 pub fn simulate(input: Portfolio) -> Report fails Problem {
   checked = Plan(input)
-  Report(checked, simulation.play(checked, input.first_day, input.last_day))
+  hidden = Defects.plant(input, checked)
+  Report(checked, simulation.play(checked, hidden, input.first_day, input.last_day))
 }
 
 // Why a request can't be played, in words for whoever supplied it.

@@ -1,4 +1,4 @@
-import ./src/report { TaskReport }
+import ./src/report { Report, TaskReport }
 import ./src/samples { date, in_clinic, portfolio_of, task }
 
 // One line for each period, with the days of the month that it covers.
@@ -66,4 +66,70 @@ test "a project with no tasks is finished on the first day" {
   played = simulate(portfolio_of([]))
   expect played.is_complete and played.last_day == played.first_day
   expect played.projects[0].reported_finish == played.first_day
+}
+
+fn inspection_log(played: Report) -> List<Text> {
+  played.inspections.map(held => {
+    losses = held.reopened.map(loss => " {loss.task} -{loss.hours_lost}").join(",")
+    "{held.date.day} {held.task} {if held.is_passed { "passed" } else { "failed:" }}{losses}"
+  })
+}
+
+// With this seed, the slab fails its first inspection and passes its second.
+fn faulty_slab() -> Portfolio {
+  var input = portfolio_of([task("slab", 8), task("walls", 16, ["slab"]), task("fence", 8)])
+  input.seed = 5
+  input.tasks[0].defect_chance = 0.5
+  input.tasks[0].inspection_delay_days = 4
+  input
+}
+
+test "a defect surfaces at inspection, and takes the work above it" {
+  played = simulate(faulty_slab())
+  expect inspection_log(played) == [
+    "5 walls passed",
+    "6 fence passed",
+    "7 slab failed: slab -8, walls -16",
+    "12 walls passed",
+    "14 slab passed",
+  ]
+
+  expect diary(played.tasks[0])
+    == ["3-3 masons 8h", "4-7 inspection", "8-9 site_closed", "10-10 masons 8h", "11-14 inspection"]
+  expect diary(played.tasks[1]) == [
+    "3-3 prerequisite slab",
+    "4-5 masons 8h",
+    "6-7 done",
+    "8-10 rework slab",
+    "11-12 masons 8h",
+    "13-14 done",
+  ]
+
+  expect diary(played.tasks[2]) == ["3-5 crews_busy", "6-6 masons 8h", "7-14 done"]
+  expect played.projects[0].reported_finish == date("2027-01-06")
+  expect played.projects[0].accepted == date("2027-01-14")
+}
+
+test "an inspection waits for the site to open" {
+  var input = portfolio_of([task("slab", 8)])
+  input.tasks[0].inspection_delay_days = each(5, 6, 7)
+  expect inspection_log(simulate(input)) == ["10 slab passed"]
+}
+
+test "work that passes on the day its foundation fails is reopened" {
+  var input = faulty_slab()
+  input.last_day = date("2027-01-07")
+  input.tasks[1].inspection_delay_days = 2
+  played = simulate(input)
+  expect inspection_log(played)[1..] == ["7 walls passed", "7 slab failed: slab -8, walls -16"]
+  expect played.projects[0].reported_hours.last() == 8
+}
+
+test "work that never passes, or is never inspected, runs to the last day" {
+  var input = faulty_slab()
+  input.tasks[0].defect_chance = 1.0
+  input.tasks[0].inspection_delay_days = each(0, 4, Int.max_value())
+  played = simulate(input)
+  expect not played.is_complete and played.last_day == input.last_day
+  expect played.projects[0].accepted is none
 }

@@ -25,7 +25,7 @@ type InputError struct{ Message string }
 
 func (e *InputError) Error() string { return "crewsim: " + e.Message }
 
-// Simulate plays the portfolio until all of it is done, or to the end of its LastDay.
+// Simulate plays the portfolio until all of it is accepted, or to the end of its LastDay.
 // If the portfolio is at fault, the error is an *InputError.
 // Any number of goroutines may call it at once.
 func Simulate(portfolio Portfolio) (*Report, error) {

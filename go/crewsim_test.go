@@ -2,6 +2,7 @@ package crewsim
 
 import (
 	"errors"
+	"math"
 	"reflect"
 	"testing"
 	"time"
@@ -68,6 +69,25 @@ func TestOptionalFieldsReachTheLibrary(t *testing.T) {
 		map[Cause]int{EarliestStart: 1, CrewsBusy: 1, Heat: 3, SiteClosed: 4, CrewsOff: 2})
 }
 
+func TestFailedInspectionReachesGo(t *testing.T) {
+	portfolio := school()
+	portfolio.Seed = math.MaxUint64
+	portfolio.LastDay = "2027-06-22"
+	portfolio.Tasks[0].DefectChance = 1
+	portfolio.Tasks[0].InspectionDelayDays = 5
+	portfolio.Tasks[0].ReworkHours = 6
+
+	report := mustSimulate(t, portfolio)
+	expectEqual(t, report.Inspections, []InspectionReport{
+		{Date: "2027-06-20", Task: "walls", IsPassed: true, Reopened: []Reopened{}},
+		{Date: "2027-06-21", Task: "slab", Reopened: []Reopened{{"slab", 6}, {"walls", 16}}},
+	})
+	expectEqual(t, report.Tasks[0].WaitingDays, map[Cause]int{Inspection: 5})
+	expectEqual(t, report.Tasks[1].WaitingDays[Rework], 1)
+	expectEqual(t, report.Projects[0].ReportedFinish, "2027-06-20")
+	expectEqual(t, report.Projects[0].Accepted, "")
+}
+
 func TestBadPortfolioIsRefused(t *testing.T) {
 	for message, spoil := range map[string]func(*Portfolio){
 		`two tasks have the id "slab"`:                           func(p *Portfolio) { p.Tasks[1].ID = "slab" },
@@ -79,6 +99,9 @@ func TestBadPortfolioIsRefused(t *testing.T) {
 		`"first_day": must be a date, such as 2026-01-02`:        func(p *Portfolio) { p.FirstDay = "2027-02-29" },
 		`has a last_day before its first_day`:                    func(p *Portfolio) { p.LastDay = "2026-01-01" },
 		`"tasks[1]": has more rework_hours than hours`:           func(p *Portfolio) { p.Tasks[1].ReworkHours = 17 },
+		`"tasks[0].defect_chance": must be 0.0 to 1.0`:           func(p *Portfolio) { p.Tasks[0].DefectChance = 15 },
+		`json: unsupported value: NaN`:                           func(p *Portfolio) { p.Tasks[0].DefectChance = math.NaN() },
+		`"tasks[0].inspection_delay_days": must be at least 0`:   func(p *Portfolio) { p.Tasks[0].InspectionDelayDays = -1 },
 		`"crews[0].id": can't be empty`:                          func(p *Portfolio) { p.Crews[0].ID = "" },
 		`"hot_season.first": isn't a day of the year`: func(p *Portfolio) {
 			p.HotSeason = &HotSeason{First: MonthDay{time.June, 31}, Last: MonthDay{time.July, 1}}

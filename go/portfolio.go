@@ -13,7 +13,9 @@ func (d Date) Time() (time.Time, error) { return time.Parse(time.DateOnly, strin
 
 // A Portfolio is everything that a run depends on. Its parts name each other by ID.
 type Portfolio struct {
-	FirstDay Date `json:"first_day"`
+	// Seed decides which work is faulty.
+	Seed     uint64 `json:"seed"`
+	FirstDay Date   `json:"first_day"`
 	// Play stops after LastDay, even if work is left.
 	LastDay Date `json:"last_day"`
 	// If HotSeason is nil, outdoor work is capped at 5 hours from 15 June to 15 September.
@@ -89,6 +91,10 @@ type Task struct {
 	// Prerequisites are the tasks that this one is built on, which may be in other projects.
 	Prerequisites []string `json:"prerequisites,omitempty"`
 	EarliestStart Date     `json:"earliest_start,omitempty"`
+	// InspectionDelayDays counts calendar days from its finish. With 0, it's inspected that evening.
+	InspectionDelayDays int `json:"inspection_delay_days,omitempty"`
+	// DefectChance is how likely it is to fail each inspection, from 0 to 1.
+	DefectChance float64 `json:"defect_chance,omitempty"`
 	// The last ReworkHours of its Hours are lost when it's reopened. If this is 0, they all are.
 	ReworkHours int `json:"rework_hours,omitempty"`
 }

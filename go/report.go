@@ -9,6 +9,8 @@ type Report struct {
 	// Projects and Tasks are in the portfolio's order.
 	Projects []ProjectReport `json:"projects"`
 	Tasks    []TaskReport    `json:"tasks"`
+	// Inspections are in order of date.
+	Inspections []InspectionReport `json:"inspections"`
 }
 
 // A ProjectReport has a project's progress. A date that wasn't reached is empty.
@@ -19,6 +21,8 @@ type ProjectReport struct {
 	ReportedHours []int `json:"reported_hours"`
 	// ReportedFinish is the first day on which the contractor could say that every task was finished.
 	ReportedFinish Date `json:"reported_finish,omitempty"`
+	// Accepted is the day that its last task passed inspection, if they all stand accepted at the end.
+	Accepted Date `json:"accepted,omitempty"`
 }
 
 // A TaskReport accounts for all of a task's days.
@@ -29,6 +33,21 @@ type TaskReport struct {
 	WaitingDays     map[Cause]int `json:"waiting_days"`
 	HoursWorked     int           `json:"hours_worked"`
 	HoursLostToHeat int           `json:"hours_lost_to_heat"`
+}
+
+// An InspectionReport is the outcome of inspecting one task.
+type InspectionReport struct {
+	Date     Date   `json:"date"`
+	Task     string `json:"task"`
+	IsPassed bool   `json:"is_passed"`
+	// Reopened has the tasks that lost hours, starting with the faulty one.
+	Reopened []Reopened `json:"reopened"`
+}
+
+// Reopened is what one task lost to a failed inspection.
+type Reopened struct {
+	Task      string `json:"task"`
+	HoursLost int    `json:"hours_lost"`
 }
 
 // A Period is a run of days on which a task did the same thing. It includes First and Last.
@@ -61,6 +80,7 @@ const (
 type Cause string
 
 const (
+	Inspection    Cause = "inspection"     // It's finished, and hasn't been inspected yet.
 	EarliestStart Cause = "earliest_start" // Its EarliestStart hasn't come.
 	Rework        Cause = "rework"         // A prerequisite has hours that were sent back and aren't made up yet.
 	Prerequisite  Cause = "prerequisite"   // A prerequisite isn't finished.

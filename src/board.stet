@@ -4,13 +4,15 @@ import time { Date }
 import ./calendar { DayHours }
 import ./plan { Plan, Task }
 
-pub type Stage = unfinished | finished(on: Date)
+// A finished task is waiting for its inspection, and an accepted one has passed it.
+pub type Stage = unfinished | finished(on: Date) | accepted(on: Date)
 
 pub data Progress {
   stage: Stage = :unfinished,
   hours_done: Int = 0,
   // Hours that were sent back, and haven't been worked again yet.
   hours_to_redo: Int = 0,
+  inspections: Int = 0,
 }
 
 // The hours that one task lost to a failed inspection.
@@ -22,7 +24,7 @@ pub fn Progress.add_work(edit self, task: Task, hours: DayHours, date: Date) {
   if @hours_done == task.hours { @stage = :finished(date) }
 }
 
-pub fn Progress.is_done(self) -> Bool { @stage is :finished(_) }
+pub fn Progress.is_accepted(self) -> Bool { @stage is :accepted(_) }
 
 // Sends back the faulty task and all the work that's built on it. Returns what each of them lost.
 pub fn reopen(plan: Plan, edit board: [Progress], faulty: Size) -> List<Loss> {

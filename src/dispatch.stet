@@ -20,6 +20,7 @@ pub data Shift {
 
 // If several causes apply, the day is charged to the first of them here.
 pub type Cause =
+  | inspection
   | earliest_start
   | rework(Size)
   | prerequisite(Size)
@@ -58,7 +59,12 @@ pub fn assign(plan: Plan, board: [Progress], day: Day) -> List<Activity> {
 
 fn activity_of(plan: Plan, board: [Progress], day: Day, index: Size, is_busy: [Bool]) -> Activity {
   task = plan.tasks[index]
-  if board[index].stage is :finished(_) { return :done }
+  match board[index].stage {
+    :accepted(_) => return :done
+    :finished(_) => return :waited(:inspection)
+    :unfinished => {}
+  }
+
   if obstacle(plan, board, day, task) is some(cause) { return :waited(cause) }
 
   hours_left = task.hours - board[index].hours_done

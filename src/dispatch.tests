@@ -42,7 +42,7 @@ test "a task waits until its prerequisites are finished" {
   board[0].add_work(plan.tasks[0], 7, day.date)
   expect assign(plan, board, day) == [worked(0, 1), :waited(:prerequisite(0))]
   board[0].add_work(plan.tasks[0], 1, day.date)
-  expect assign(plan, board, day) == [:done, worked(0, 8)]
+  expect assign(plan, board, day) == [:waited(:inspection), worked(0, 8)]
 }
 
 test "a task may start on its earliest day, and not before" {

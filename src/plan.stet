@@ -1,9 +1,10 @@
 // A portfolio that has been checked, with its ids turned into indexes and its tasks ranked.
+// It must never hold the seed or the odds of a defect, since crews are assigned from it.
 
 import graph { Graph }
 import time { Date }
 import ./calendar { Calendar, HotSeason }
-import ./portfolio { Hours, Kind, Portfolio, Problem }
+import ./portfolio { Days, Hours, Kind, Portfolio, Problem }
 
 pub data Plan {
   hot_season: HotSeason,
@@ -34,6 +35,7 @@ pub data Task {
   is_outdoor: Bool,
   prerequisites: List<Size>,
   earliest_start: Date?,
+  inspection_delay_days: Days,
 } where 0 <= safe_hours < hours
 
 pub fn Plan.new(input: Portfolio) -> Plan {
@@ -70,6 +72,7 @@ pub fn Plan.new(input: Portfolio) -> Plan {
       is_outdoor: task.is_outdoor,
       prerequisites: task.prerequisites.map(id => task_ids.find(id, :task, task.id)),
       earliest_start: task.earliest_start,
+      inspection_delay_days: task.inspection_delay_days,
     })
   }
 

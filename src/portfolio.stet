@@ -6,6 +6,7 @@ import ./calendar { Calendar, HotSeason, midday_ban }
 
 pub type Id = Text where not it.is_empty(), "can't be empty"
 pub type Hours = Int where it >= 1
+pub type Days = Int where it >= 0
 pub type Chance = F64 where 0.0 <= it <= 1.0
 
 pub data Portfolio is Json {
@@ -42,6 +43,8 @@ pub data Task is Json {
   // The tasks that this one is built on, which may be in other projects.
   prerequisites: List<Id> = [],
   earliest_start: Date? = none,
+  // The calendar days from its finish to its inspection. With 0, that's the same evening.
+  inspection_delay_days: Days = 0,
   // How likely it is to fail each time that it's inspected.
   defect_chance: Chance = 0.0,
   // The last so many of its hours are lost when it's reopened. By default, they all are.

@@ -3,6 +3,7 @@
 import json { Json }
 import time { Date }
 import ./dispatch { Activity }
+import ./inspection { Inspection }
 import ./plan { Plan }
 import ./simulation { History }
 
@@ -15,6 +16,8 @@ pub data Report is Json {
   // Both lists are in the caller's order.
   projects: List<ProjectReport>,
   tasks: List<TaskReport>,
+  // In order of date.
+  inspections: List<InspectionReport>,
 }
 
 pub data ProjectReport is Json {
@@ -24,6 +27,8 @@ pub data ProjectReport is Json {
   reported_hours: List<Int>,
   // The first day on which the contractor could say that every task was finished.
   reported_finish: Date?,
+  // The day that its last task passed inspection, if they all stand accepted at the end.
+  accepted: Date?,
 }
 
 pub data TaskReport is Json {
@@ -53,6 +58,7 @@ pub data Period is Json {
 pub type State = working | waiting | done
 
 pub type Cause =
+  | inspection
   | earliest_start
   | rework
   | prerequisite
@@ -61,15 +67,26 @@ pub type Cause =
   | crews_off
   | crews_busy
 
+pub data InspectionReport is Json {
+  date: Date,
+  task: Text,
+  is_passed: Bool,
+  // The tasks that lost hours, starting with the faulty one.
+  reopened: List<Reopened>,
+}
+
+pub data Reopened is Json { task: Text, hours_lost: Int }
+
 pub fn Report.new(plan: Plan, history: History) -> Report {
   as_listed =
     List.filled_by(plan.tasks.size, index => index).sorted_by(index => plan.tasks[index].position)
   Report {
     first_day: history.first_day,
     last_day: history.last_day,
-    is_complete: history.board.all(progress => progress.is_done()),
+    is_complete: history.board.all(progress => progress.is_accepted()),
     projects: List.filled_by(plan.projects.size, index => project_report(plan, history, index)),
     tasks: as_listed.map(index => task_report(plan, history, index)),
+    inspections: history.inspections.map(held => inspection_report(plan, held)),
   }
 }
 
@@ -81,6 +98,30 @@ fn project_report(plan: Plan, history: History, project: Size) -> ProjectReport 
     total_hours,
     reported_hours: curve.reported_hours,
     reported_finish: curve.reported_hours.find(total_hours).map(day => date_of(history, day)),
+    accepted: acceptance(plan, history, project),
+  }
+}
+
+fn acceptance(plan: Plan, history: History, project: Size) -> Date? {
+  var latest = history.first_day
+  for index, task in plan.tasks {
+    if task.project != project { continue }
+    :accepted(date) = history.board[index].stage else return none
+    if date > latest { latest = date }
+  }
+
+  latest
+}
+
+fn inspection_report(plan: Plan, held: Inspection) -> InspectionReport {
+  InspectionReport {
+    date: held.date,
+    task: plan.tasks[held.verdict.task].id,
+    is_passed: held.verdict.is_passed,
+    reopened: held.losses.map(loss => Reopened {
+      task: plan.tasks[loss.task].id,
+      hours_lost: loss.hours,
+    }),
   }
 }
 
@@ -125,6 +166,7 @@ fn period_of(plan: Plan, activity: Activity, first: Date, last: Date) -> Period 
 
 fn describe(plan: Plan, cause: dispatch.Cause) -> (Cause, Text?) {
   match cause {
+    :inspection => (:inspection, none)
     :earliest_start => (:earliest_start, none)
     :rework(blocker) => (:rework, plan.tasks[blocker].id)
     :prerequisite(blocker) => (:prerequisite, plan.tasks[blocker].id)

@@ -2,7 +2,9 @@
 
 import time { Date }
 import ./board { Progress }
+import ./defects { Defects }
 import ./dispatch { Activity, Day }
+import ./inspection { Inspection }
 import ./plan { Plan }
 import ./timeline { Timeline }
 
@@ -15,29 +17,33 @@ pub data History {
   timelines: List<Timeline>,
   // One for each project.
   curves: List<Curve>,
+  inspections: List<Inspection>,
 }
 
 // A project's progress in hours, at the end of each day.
 pub data Curve { reported_hours: List<Int> = [] }
 
-// Plays until everything is done, or to the end of `last_day`.
-pub fn play(plan: Plan, first_day: Date, last_day: Date) -> History {
+// Plays until everything is accepted, or to the end of `last_day`.
+pub fn play(plan: Plan, defects: Defects, first_day: Date, last_day: Date) -> History {
   require first_day <= last_day
 
   var board = List.filled(plan.tasks.size, Progress {})
   var timelines = List.filled(plan.tasks.size, Timeline())
   var curves = List.filled(plan.projects.size, Curve {})
-  var date = first_day
+  var inspections = List<Inspection>(), date = first_day
   loop {
-    activities = work(plan, edit board, Day(plan, date))
+    day = Day(plan, date)
+    activities = work(plan, edit board, day)
+    verdicts = inspection.verdicts(plan, board, day, defects)
+    inspections.append(inspection.settle(plan, edit board, date, verdicts))
+
     for index, activity in activities { timelines[index].add_day(activity) }
     extend_curves(plan, board, edit curves)
-
-    if date == last_day or board.all(progress => progress.is_done()) { break }
+    if date == last_day or board.all(progress => progress.is_accepted()) { break }
     date = date.plus_days(1) else panic("the day after one before last_day is a date")
   }
 
-  History { first_day, last_day: date, board, timelines, curves }
+  History { first_day, last_day: date, board, timelines, curves, inspections }
 }
 
 // Sends the crews out, and adds their hours to the board.

@@ -1,0 +1,53 @@
+// Holds each evening's inspections. This is the only way that a defect reaches the board.
+
+import time { Date }
+import ./board { Loss, Progress, reopen }
+import ./defects { Defects }
+import ./dispatch { Day }
+import ./plan { Plan }
+
+pub data Verdict { task: Size, is_passed: Bool }
+pub data Inspection { date: Date, verdict: Verdict, losses: List<Loss> }
+
+// Inspects every task that's due, in the plan's order.
+pub fn verdicts(plan: Plan, board: [Progress], day: Day, defects: Defects) -> List<Verdict> {
+  var found = List<Verdict>()
+  for task, progress in board {
+    if is_due(plan, progress, day, task) {
+      found.push(Verdict { task, is_passed: not defects.is_faulty(task, progress.inspections) })
+    }
+  }
+
+  found
+}
+
+// An inspector comes once the delay is over, on the first day that the site is open.
+fn is_due(plan: Plan, progress: Progress, day: Day, task: Size) -> Bool {
+  progress.stage is :finished(finished_on)
+    and time.days_between(finished_on, day.date) >= plan.tasks[task].inspection_delay_days
+    and day.site_hours(plan, plan.tasks[task]) > 0
+}
+
+// Accepts the tasks that passed, and reopens those that failed.
+pub fn settle(
+  plan: Plan,
+  edit board: [Progress],
+  date: Date,
+  found: [Verdict],
+) -> List<Inspection> {
+  var inspections = List<Inspection>()
+
+  // Later work goes first, so that a task which passes on the day that its foundation fails ends
+  // up reopened.
+  for verdict in reverse found {
+    board[verdict.task].inspections += 1
+    if verdict.is_passed {
+      board[verdict.task].stage = :accepted(date)
+      inspections.push(Inspection { date, verdict, losses: [] })
+    } else {
+      inspections.push(Inspection { date, verdict, losses: reopen(plan, edit board, verdict.task) })
+    }
+  }
+
+  inspections
+}
