@@ -110,6 +110,23 @@ test "a defect surfaces at inspection, and takes the work above it" {
   expect played.projects[0].accepted == date("2027-01-14")
 }
 
+test "true progress leaves out the work that's going to be sent back" {
+  school = simulate(faulty_slab()).projects[0]
+  expect school.reported_hours == [8, 16, 24, 32, 8, 8, 8, 16, 24, 32, 32, 32]
+  expect school.true_hours == [0, 0, 0, 8, 8, 8, 8, 16, 24, 32, 32, 32]
+  expect school.reported_finish == date("2027-01-06") and school.true_finish == date("2027-01-12")
+}
+
+test "a project that stands on another's hidden defect isn't truly finished, though it's accepted" {
+  var input = faulty_slab()
+  input.last_day = date("2027-01-06")
+  input.tasks[1].project = "clinic"
+  input.tasks[1].rework_hours = 6
+  clinic = simulate(input).projects[1]
+  expect clinic.reported_hours == [0, 8, 16, 16] and clinic.true_hours == [0, 8, 10, 10]
+  expect clinic.accepted == date("2027-01-05") and clinic.true_finish is none
+}
+
 test "an inspection waits for the site to open" {
   var input = portfolio_of([task("slab", 8)])
   input.tasks[0].inspection_delay_days = each(5, 6, 7)

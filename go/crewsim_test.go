@@ -44,6 +44,8 @@ func TestReportReachesGo(t *testing.T) {
 	expectEqual(t, report.IsComplete, true)
 	expectEqual(t, report.Projects[0].ReportedHours, []int{8, 16, 21, 26, 34, 34, 34, 42})
 	expectEqual(t, report.Projects[0].ReportedFinish, "2027-06-20")
+	expectEqual(t, report.Projects[0].TrueFinish, "2027-06-20")
+	expectEqual(t, report.Projects[0].Accepted, "2027-06-20")
 	expectEqual(t, report.Tasks[0].HoursLostToHeat, 3)
 	expectEqual(t, report.Tasks[1].WaitingDays, map[Cause]int{Prerequisite: 4, SiteClosed: 2})
 	expectEqual(t, report.Tasks[1].Periods, []Period{
@@ -85,6 +87,8 @@ func TestFailedInspectionReachesGo(t *testing.T) {
 	expectEqual(t, report.Tasks[0].WaitingDays, map[Cause]int{Inspection: 5})
 	expectEqual(t, report.Tasks[1].WaitingDays[Rework], 1)
 	expectEqual(t, report.Projects[0].ReportedFinish, "2027-06-20")
+	expectEqual(t, report.Projects[0].TrueHours, []int{8, 16, 20, 20, 20, 20, 20, 20, 20, 20})
+	expectEqual(t, report.Projects[0].TrueFinish, "")
 	expectEqual(t, report.Projects[0].Accepted, "")
 }
 

@@ -19,8 +19,12 @@ type ProjectReport struct {
 	TotalHours int    `json:"total_hours"`
 	// ReportedHours has the progress at the end of each day, starting with FirstDay.
 	ReportedHours []int `json:"reported_hours"`
+	// TrueHours is the same, less the hours that a hidden defect is going to send back.
+	TrueHours []int `json:"true_hours"`
 	// ReportedFinish is the first day on which the contractor could say that every task was finished.
 	ReportedFinish Date `json:"reported_finish,omitempty"`
+	// TrueFinish is the day that it was finished with nothing left to send back.
+	TrueFinish Date `json:"true_finish,omitempty"`
 	// Accepted is the day that its last task passed inspection, if they all stand accepted at the end.
 	Accepted Date `json:"accepted,omitempty"`
 }

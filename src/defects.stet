@@ -2,6 +2,7 @@
 // the plan, the board and the code that assigns crews.
 
 import random
+import ./board { Progress }
 import ./plan { Plan }
 import ./portfolio { Chance, Portfolio }
 
@@ -29,6 +30,23 @@ pub fn Defects.is_faulty(self, task: Size, inspections_so_far: Int) -> Bool {
   lottery = @lotteries[task]
   var rng = random.stream(lottery.key, inspections_so_far)
   rng.float() < lottery.chance
+}
+
+// Returns the hours of each task that no inspection will ever send back.
+pub fn Defects.true_hours(self, plan: Plan, board: [Progress]) -> List<Int> {
+  is_doomed = plan.downstream(task => @is_hiding_in(plan, board, task))
+  List.filled_by(plan.tasks.size, task => {
+    hours_done = board[task].hours_done
+    if is_doomed[task] { min(hours_done, plan.tasks[task].safe_hours) } else { hours_done }
+  })
+}
+
+// A defect lies in the hours that a failed inspection would send back.
+fn Defects.is_hiding_in(self, plan: Plan, board: [Progress], task: Size) -> Bool {
+  progress = board[task]
+  not progress.is_accepted()
+    and progress.hours_done > plan.tasks[task].safe_hours
+    and @is_faulty(task, progress.inspections)
 }
 
 // A fixed hash, so that a seed means the same in every build.

@@ -23,10 +23,14 @@ pub data Report is Json {
 pub data ProjectReport is Json {
   id: Text,
   total_hours: Int,
-  // Progress at the end of each day, from first_day to last_day.
+  // Progress at the end of each day, from first_day to last_day. True progress leaves out the hours
+  // that a hidden defect is going to send back.
   reported_hours: List<Int>,
+  true_hours: List<Int>,
   // The first day on which the contractor could say that every task was finished.
   reported_finish: Date?,
+  // The day that it was finished with nothing left to send back.
+  true_finish: Date?,
   // The day that its last task passed inspection, if they all stand accepted at the end.
   accepted: Date?,
 }
@@ -97,7 +101,9 @@ fn project_report(plan: Plan, history: History, project: Size) -> ProjectReport 
     id: plan.projects[project].id,
     total_hours,
     reported_hours: curve.reported_hours,
+    true_hours: curve.true_hours,
     reported_finish: curve.reported_hours.find(total_hours).map(day => date_of(history, day)),
+    true_finish: curve.true_hours.find(total_hours).map(day => date_of(history, day)),
     accepted: acceptance(plan, history, project),
   }
 }

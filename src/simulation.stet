@@ -21,7 +21,7 @@ pub data History {
 }
 
 // A project's progress in hours, at the end of each day.
-pub data Curve { reported_hours: List<Int> = [] }
+pub data Curve { reported_hours: List<Int> = [], true_hours: List<Int> = [] }
 
 // Plays until everything is accepted, or to the end of `last_day`.
 pub fn play(plan: Plan, defects: Defects, first_day: Date, last_day: Date) -> History {
@@ -38,7 +38,7 @@ pub fn play(plan: Plan, defects: Defects, first_day: Date, last_day: Date) -> Hi
     inspections.append(inspection.settle(plan, edit board, date, verdicts))
 
     for index, activity in activities { timelines[index].add_day(activity) }
-    extend_curves(plan, board, edit curves)
+    extend_curves(plan, board, defects.true_hours(plan, board), edit curves)
     if date == last_day or board.all(progress => progress.is_accepted()) { break }
     date = date.plus_days(1) else panic("the day after one before last_day is a date")
   }
@@ -58,8 +58,15 @@ fn work(plan: Plan, edit board: [Progress], day: Day) -> List<Activity> {
   activities
 }
 
-fn extend_curves(plan: Plan, board: [Progress], edit curves: [Curve]) {
-  var reported_hours = List.filled(curves.size, 0)
-  for index, task in plan.tasks { reported_hours[task.project] += board[index].hours_done }
-  for project in 0..curves.size { curves[project].reported_hours.push(reported_hours[project]) }
+fn extend_curves(plan: Plan, board: [Progress], true_hours: [Int], edit curves: [Curve]) {
+  var reported_totals = List.filled(curves.size, 0), true_totals = List.filled(curves.size, 0)
+  for index, task in plan.tasks {
+    reported_totals[task.project] += board[index].hours_done
+    true_totals[task.project] += true_hours[index]
+  }
+
+  for project in 0..curves.size {
+    curves[project].reported_hours.push(reported_totals[project])
+    curves[project].true_hours.push(true_totals[project])
+  }
 }
