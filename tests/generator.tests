@@ -1,0 +1,77 @@
+// Makes small, crowded portfolios in which every cause of waiting comes up.
+
+import random { Rng }
+import time { Date }
+import /src/calendar { Calendar, HotSeason, Limit, MonthDay, Week }
+import /src/portfolio { Crew, Portfolio, Project, Task }
+
+pub fn random_portfolio(seed: u64) -> Portfolio {
+  var rng = random.new(seed)
+  first_day = later(Date { year: 2027, month: 1, day: 1 }, rng.below(730))
+  calendars = List.filled_by(3, index => random_calendar(edit rng, "calendar {index}", first_day))
+  trade_count = rng.between(1, 3)
+  crews = List.filled_by(trade_count + rng.below(4), index => Crew {
+    id: "crew {index}",
+    trade: "trade {index % trade_count}",
+    calendar: "calendar {rng.below(3)}",
+  })
+
+  projects = List.filled_by(3, index => Project {
+    id: "project {index}",
+    calendar: "calendar {rng.below(3)}",
+    priority: rng.between(-1, 1),
+  })
+
+  var tasks =
+    List.filled_by(rng.below(13), index => { random_task(edit rng, index, trade_count, first_day) })
+
+  rng.shuffle(edit tasks)
+  hot_season = HotSeason {
+    first: month_day(later(first_day, rng.between(-10, 20))),
+    last: month_day(later(first_day, rng.below(40))),
+    outdoor_hours: [0, 3, 5][rng.below(3)],
+  }
+
+  last_day = later(first_day, if rng.chance(0.2) { rng.below(30) } else { 250 })
+  Portfolio { seed: rng.next(), first_day, last_day, hot_season, calendars, crews, projects, tasks }
+}
+
+fn random_calendar(edit rng: Rng, id: Str, first_day: Date) -> Calendar {
+  hours = List.filled_by(7, _ => [0, 4, 8, 8, 10, 24][rng.below(6)])
+  week = Week {
+    sunday: hours[0],
+    monday: hours[1],
+    tuesday: hours[2],
+    wednesday: hours[3],
+    thursday: hours[4],
+    friday: hours[5],
+    saturday: hours[6],
+  }
+
+  limits = List.filled_by(rng.below(3), _ => {
+    first = later(first_day, rng.between(-5, 30))
+    Limit { first, last: later(first, rng.below(10)), max_hours: [0, 6][rng.below(2)] }
+  })
+
+  Calendar { id, week, limits }
+}
+
+// Its prerequisites have lower numbers, and the same one may be listed twice.
+fn random_task(edit rng: Rng, number: Int, trade_count: Int, first_day: Date) -> Task {
+  hours = if rng.chance(0.3) { 8 } else { rng.between(1, 30) }
+  Task {
+    id: "task {number}",
+    project: "project {rng.below(3)}",
+    trade: "trade {rng.below(trade_count)}",
+    hours,
+    is_outdoor: rng.chance(0.5),
+    prerequisites: List.filled_by(min(number, rng.below(4)), _ => "task {rng.below(number)}"),
+    earliest_start: if rng.chance(0.2) { later(first_day, rng.between(-3, 15)) } else { none },
+    inspection_delay_days: rng.below(9),
+    defect_chance: [0.0, 0.3, 0.5][rng.below(3)],
+    rework_hours: if rng.chance(0.5) { rng.between(1, hours) } else { none },
+  }
+}
+
+fn later(date: Date, days: Int) -> Date { date.plus_days(days) else panic("it's near 2027") }
+fn month_day(date: Date) -> MonthDay { MonthDay { month: date.month, day: date.day } }
