@@ -18,6 +18,13 @@ pub data Progress {
 // The hours that one task lost to a failed inspection.
 pub data Loss { task: Size, hours: Int }
 
+// The board has a place for each task, and an unfinished task has work left.
+pub spec fn fits(plan: Plan, board: [Progress]) -> Bool {
+  board.size == plan.tasks.size and every i, progress in board {
+    if progress.stage is :unfinished { progress.hours_done < plan.tasks[i].hours }
+  }
+}
+
 pub fn Progress.add_work(edit self, task: Task, hours: DayHours, date: Date) {
   @hours_done += hours
   @hours_to_redo -= min(@hours_to_redo, hours)
@@ -28,6 +35,9 @@ pub fn Progress.is_accepted(self) -> Bool { @stage is :accepted(_) }
 
 // Sends back the faulty task and all the work that's built on it. Returns what each of them lost.
 pub fn reopen(plan: Plan, edit board: [Progress], faulty: Size) -> List<Loss> {
+  proved require fits(plan, board)
+  claim fits(plan, board)
+
   var losses = List<Loss>()
   for index, is_affected in plan.downstream(task => task == faulty) {
     hours = board[index].hours_done - plan.tasks[index].safe_hours

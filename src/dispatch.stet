@@ -1,7 +1,9 @@
 // Decides each morning which crew goes where, and why each other task waits.
 
+part dispatch_rules
+
 import time { Date }
-import ./board { Progress }
+import ./board { Progress, fits }
 import ./calendar { DayHours }
 import ./plan { Plan, Task }
 
@@ -30,6 +32,10 @@ pub type Cause =
   | crews_busy
 
 pub fn Day.new(plan: Plan, date: Date) -> Day {
+  claim result.date == date and result.calendar_hours.size == plan.calendars.size
+  claim every i, calendar in plan.calendars { result.calendar_hours[i] == calendar.hours_on(date) }
+  claim result.outdoor_hours == plan.hot_season.outdoor_hours_on(date)
+
   Day {
     date,
     calendar_hours: plan.calendars.map(calendar => calendar.hours_on(date)),
@@ -47,8 +53,29 @@ fn Day.crew_hours(self, plan: Plan, crew: Size) -> DayHours {
 
 // Returns each task's activity for the day. Tasks pick their crews in the plan's order.
 pub fn assign(plan: Plan, board: [Progress], day: Day) -> List<Activity> {
+  proved require is_morning(plan, board, day)
+  claim result.size == plan.tasks.size
+  claim no_crew_is_shared(result)
+  claim every index, activity in result { is_justified(plan, board, day, index, activity) }
+
+  // No task waits for a crew that's idle, or that's on a task which ranks below it.
+  claim every index, activity in result {
+    if activity is :waited(:crews_busy) {
+      every crew in plan.trades[plan.tasks[index].trade] {
+        day.calendar_hours[plan.crews[crew].calendar] == 0 or is_taken_before(result, index, crew)
+      }
+    }
+  }
+
   var activities = List<Activity>(), is_busy = List.filled(plan.crews.size, false)
   for index in 0..plan.tasks.size {
+    invariant activities.size == index and is_busy.size == plan.crews.size
+    invariant every crew in 0..is_busy.size {
+      is_busy[crew] == is_taken_before(activities, index, crew)
+    }
+
+    invariant no_crew_is_shared(activities)
+
     activity = activity_of(plan, board, day, index, is_busy)
     if activity is :worked(shift) { is_busy[shift.crew] = true }
     activities.push(activity)
@@ -58,6 +85,17 @@ pub fn assign(plan: Plan, board: [Progress], day: Day) -> List<Activity> {
 }
 
 fn activity_of(plan: Plan, board: [Progress], day: Day, index: Size, is_busy: [Bool]) -> Activity {
+  proved require is_morning(plan, board, day),
+    index < plan.tasks.size,
+    is_busy.size == plan.crews.size
+  claim is_justified(plan, board, day, index, result)
+  claim if result is :worked(shift) { shift.crew < is_busy.size and not is_busy[shift.crew] }
+  claim if result is :waited(:crews_busy) {
+    every crew in plan.trades[plan.tasks[index].trade] {
+      day.calendar_hours[plan.crews[crew].calendar] == 0 or is_busy[crew]
+    }
+  }
+
   task = plan.tasks[index]
   match board[index].stage {
     :accepted(_) => return :done

@@ -1,7 +1,7 @@
 // Holds each evening's inspections. This is the only way that a defect reaches the board.
 
 import time { Date }
-import ./board { Loss, Progress, reopen }
+import ./board { Loss, Progress, fits, reopen }
 import ./defects { Defects }
 import ./dispatch { Day }
 import ./plan { Plan }
@@ -35,6 +35,9 @@ pub fn settle(
   date: Date,
   found: [Verdict],
 ) -> List<Inspection> {
+  proved require fits(plan, board)
+  claim fits(plan, board)
+
   var inspections = List<Inspection>()
 
   // Later work goes first, so that a task which passes on the day that its foundation fails ends

@@ -16,9 +16,15 @@ pub data Plan {
   // In the order in which they get crews, which also puts each after its prerequisites.
   tasks: List<Task>,
 }
-  where every i, task in tasks {
-    every prerequisite in task.prerequisites { prerequisite < i }
-  }
+  where every crew in crews { crew.calendar < calendars.size },
+    every trade in trades {
+      every crew in trade { crew < crews.size }
+    },
+    every project in projects { project.calendar < calendars.size },
+    every task in tasks { task.project < projects.size and task.trade < trades.size },
+    every i, task in tasks {
+      every prerequisite in task.prerequisites { prerequisite < i }
+    }
 
 pub data Crew { id: Text, calendar: Size }
 pub data Project { id: Text, calendar: Size }

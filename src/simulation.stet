@@ -1,7 +1,7 @@
 // Plays the days one after another, and keeps a record of them.
 
 import time { Date }
-import ./board { Progress }
+import ./board { Progress, fits }
 import ./defects { Defects }
 import ./dispatch { Activity, Day }
 import ./inspection { Inspection }
@@ -32,6 +32,8 @@ pub fn play(plan: Plan, defects: Defects, first_day: Date, last_day: Date) -> Hi
   var curves = List.filled(plan.projects.size, Curve {})
   var inspections = List<Inspection>(), date = first_day
   loop {
+    invariant fits(plan, board)
+
     day = Day(plan, date)
     activities = work(plan, edit board, day)
     verdicts = inspection.verdicts(plan, board, day, defects)
@@ -48,6 +50,9 @@ pub fn play(plan: Plan, defects: Defects, first_day: Date, last_day: Date) -> Hi
 
 // Sends the crews out, and adds their hours to the board.
 fn work(plan: Plan, edit board: [Progress], day: Day) -> List<Activity> {
+  proved require dispatch.is_morning(plan, board, day)
+  claim fits(plan, board)
+
   activities = dispatch.assign(plan, board, day)
   for index, activity in activities {
     if activity is :worked(shift) {

@@ -1,0 +1,82 @@
+// What a day's assignments have to satisfy. Only proofs use these.
+
+part of dispatch
+
+// The board and the day both belong to this plan.
+pub spec fn is_morning(plan: Plan, board: [Progress], day: Day) -> Bool {
+  fits(plan, board) and day.calendar_hours.size == plan.calendars.size
+}
+
+pub spec fn share_a_crew(one: Activity, other: Activity) -> Bool {
+  one is :worked(a) and other is :worked(b) and a.crew == b.crew
+}
+
+pub spec fn no_crew_is_shared(activities: [Activity]) -> Bool {
+  every i in 0..activities.size {
+    every j in 0..i { not share_a_crew(activities[i], activities[j]) }
+  }
+}
+
+// One of the tasks before `index` has this crew.
+pub spec fn is_taken_before(activities: [Activity], index: Int, crew: Int) -> Bool {
+  any i, activity in activities {
+    i < index and activity is :worked(shift) and shift.crew == crew
+  }
+}
+
+// The task is ready, its crew has its trade, and the hours are within every limit.
+pub spec fn may_work(plan: Plan, board: [Progress], day: Day, index: Size, shift: Shift) -> Bool {
+  require is_morning(plan, board, day), index < plan.tasks.size
+
+  task = plan.tasks[index]
+  board[index].stage is :unfinished
+    and (if task.earliest_start is some(start) { start <= day.date })
+    and every prerequisite in task.prerequisites { board[prerequisite].stage is not :unfinished }
+    and plan.trades[task.trade].has(shift.crew)
+    and 1 <= shift.hours <= task.hours - board[index].hours_done
+    and shift.hours <= day.calendar_hours[plan.projects[task.project].calendar]
+    and shift.hours <= day.calendar_hours[plan.crews[shift.crew].calendar]
+    and (if task.is_outdoor { shift.hours <= day.outdoor_hours })
+}
+
+// What the cause says is so. For :crews_busy, `assign` also claims where the crews are.
+pub spec fn is_true_cause(
+  plan: Plan,
+  board: [Progress],
+  day: Day,
+  index: Size,
+  cause: Cause,
+) -> Bool {
+  require is_morning(plan, board, day), index < plan.tasks.size
+
+  task = plan.tasks[index]
+  crews = plan.trades[task.trade]
+  match cause {
+    :inspection => board[index].stage is :finished(_)
+    :earliest_start => task.earliest_start is some(start) and day.date < start
+    :rework(blocker) => task.prerequisites.has(blocker) and board[blocker].hours_to_redo > 0
+    :prerequisite(blocker) =>
+      task.prerequisites.has(blocker) and board[blocker].stage is :unfinished
+    :site_closed => day.calendar_hours[plan.projects[task.project].calendar] == 0
+    :heat => task.is_outdoor and day.outdoor_hours == 0
+    :crews_off => every crew in crews { day.calendar_hours[plan.crews[crew].calendar] == 0 }
+    :crews_busy => any crew in crews { day.calendar_hours[plan.crews[crew].calendar] > 0 }
+  }
+}
+
+pub spec fn is_justified(
+  plan: Plan,
+  board: [Progress],
+  day: Day,
+  index: Size,
+  activity: Activity,
+) -> Bool {
+  require is_morning(plan, board, day), index < plan.tasks.size
+
+  match activity {
+    :worked(shift) => may_work(plan, board, day, index, shift)
+    :waited(cause) =>
+      not board[index].is_accepted() and is_true_cause(plan, board, day, index, cause)
+    :done => board[index].is_accepted()
+  }
+}
