@@ -38,10 +38,23 @@ pub fn reopen(plan: Plan, edit board: [Progress], faulty: Size) -> List<Loss> {
   proved require fits(plan, board)
   claim fits(plan, board)
 
+  // Nothing else is touched.
+  claim every i in 0..board.size { plan.is_built_on(i, faulty) or board[i] == (old board)[i] }
+
+  // Nothing that stands on the fault is missed, and none of it loses more than its rework hours.
+  claim every i, task in plan.tasks {
+    if plan.is_built_on(i, faulty) {
+      board[i].hours_done == min((old board)[i].hours_done, task.safe_hours)
+        and if (old board)[i].hours_done > task.safe_hours { board[i].stage is :unfinished }
+    }
+  }
+
   var losses = List<Loss>()
-  for index, is_affected in plan.downstream(task => task == faulty) {
+  is_affected = plan.downstream(task => task == faulty)
+  proof marks_are_built_on(plan, is_affected, faulty, plan.tasks.size)
+  for index in 0..plan.tasks.size {
     hours = board[index].hours_done - plan.tasks[index].safe_hours
-    if is_affected and hours > 0 {
+    if is_affected[index] and hours > 0 {
       board[index].send_back(hours)
       losses.push(Loss { task: index, hours })
     }
@@ -54,4 +67,16 @@ fn Progress.send_back(edit self, hours: Int) {
   @stage = :unfinished
   @hours_done -= hours
   @hours_to_redo += hours
+}
+
+// Marks that spread from `faulty` one prerequisite at a time reach just what's built on it.
+proof fn marks_are_built_on(plan: Plan, is_marked: [Bool], faulty: Size, count: Size) {
+  require is_marked.size == plan.tasks.size, count <= plan.tasks.size
+  require every i, task in plan.tasks {
+    is_marked[i] == (i == faulty or any earlier in task.prerequisites { is_marked[earlier] })
+  }
+
+  claim every i in 0..count { is_marked[i] == plan.is_built_on(i, faulty) }
+
+  if count > 0 { marks_are_built_on(plan, is_marked, faulty, count - 1) }
 }

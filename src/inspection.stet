@@ -38,6 +38,12 @@ pub fn settle(
   proved require fits(plan, board)
   claim fits(plan, board)
 
+  // A task keeps its hours and isn't reopened, unless it's built on one that failed.
+  claim every i in 0..board.size {
+    is_spared(board[i], (old board)[i])
+      or any verdict in found { not verdict.is_passed and plan.is_built_on(i, verdict.task) }
+  }
+
   var inspections = List<Inspection>()
 
   // Later work goes first, so that a task which passes on the day that its foundation fails ends
@@ -53,4 +59,8 @@ pub fn settle(
   }
 
   inspections
+}
+
+pub spec fn is_spared(now: Progress, before: Progress) -> Bool {
+  now.hours_done == before.hours_done and (now.stage == before.stage or now.stage is :accepted(_))
 }

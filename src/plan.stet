@@ -92,8 +92,22 @@ pub fn Plan.new(input: Portfolio) -> Plan {
   }
 }
 
+// Task `upper` is `lower`, or has it as a prerequisite, directly or through others.
+pub spec fn Plan.is_built_on(self, upper: Size, lower: Size) -> Bool {
+  require upper < @tasks.size
+  decreases upper
+
+  upper == lower
+    or any prerequisite in @tasks[upper].prerequisites { @is_built_on(prerequisite, lower) }
+}
+
 // Marks the tasks that pass `is_source`, and every task that's built on one of them.
 pub fn Plan.downstream(self, is_source: fn(Size) -> Bool) -> List<Bool> {
+  claim result.size == @tasks.size
+  claim every index, task in @tasks {
+    result[index] == (is_source(index) or any earlier in task.prerequisites { result[earlier] })
+  }
+
   var is_marked = List<Bool>()
   for index, task in @tasks {
     is_marked.push(is_source(index) or task.prerequisites.any(earlier => is_marked[earlier]))
