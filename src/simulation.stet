@@ -3,10 +3,10 @@
 import time { Date }
 import ./board { Progress, fits }
 import ./defects { Defects }
-import ./dispatch { Activity, Day }
+import ./dispatch { Activity, Day, is_morning, no_crew_is_shared, share_a_crew }
 import ./inspection { Inspection }
 import ./plan { Plan }
-import ./timeline { Timeline }
+import ./timeline { Timeline, days_of }
 
 pub data History {
   first_day: Date,
@@ -23,23 +23,38 @@ pub data History {
 // A project's progress in hours, at the end of each day.
 pub data Curve { reported_hours: List<Int> = [], true_hours: List<Int> = [] }
 
+// Every task has exactly one activity on each of the days, and no two have a crew on the same day.
+pub spec fn is_accounted_for(timelines: [Timeline], day_count: Int) -> Bool {
+  (every timeline in timelines { days_of(timeline.spans).size == day_count })
+    and every i in 0..timelines.size {
+      every j in 0..i {
+        every day in 0..day_count {
+          not share_a_crew(days_of(timelines[i].spans)[day], days_of(timelines[j].spans)[day])
+        }
+      }
+    }
+}
+
 // Plays until everything is accepted, or to the end of `last_day`.
 pub fn play(plan: Plan, defects: Defects, first_day: Date, last_day: Date) -> History {
   require first_day <= last_day
+  claim result.first_day == first_day and result.timelines.size == plan.tasks.size
+  claim is_accounted_for(result.timelines, time.days_between(first_day, result.last_day) + 1)
 
   var board = List.filled(plan.tasks.size, Progress {})
   var timelines = List.filled(plan.tasks.size, Timeline())
   var curves = List.filled(plan.projects.size, Curve {})
   var inspections = List<Inspection>(), date = first_day
   loop {
-    invariant fits(plan, board)
+    invariant fits(plan, board) and timelines.size == plan.tasks.size
+    invariant is_accounted_for(timelines, time.days_between(first_day, date))
 
     day = Day(plan, date)
     activities = work(plan, edit board, day)
     verdicts = inspection.verdicts(plan, board, day, defects)
     inspections.append(inspection.settle(plan, edit board, date, verdicts))
 
-    for index, activity in activities { timelines[index].add_day(activity) }
+    extend_timelines(activities, edit timelines)
     extend_curves(plan, board, defects.true_hours(plan, board), edit curves)
     if date == last_day or board.all(progress => progress.is_accepted()) { break }
     date = date.plus_days(1) else panic("the day after one before last_day is a date")
@@ -50,8 +65,9 @@ pub fn play(plan: Plan, defects: Defects, first_day: Date, last_day: Date) -> Hi
 
 // Sends the crews out, and adds their hours to the board.
 fn work(plan: Plan, edit board: [Progress], day: Day) -> List<Activity> {
-  proved require dispatch.is_morning(plan, board, day)
+  proved require is_morning(plan, board, day)
   claim fits(plan, board)
+  claim result == dispatch.assign(plan, old board, day)
 
   activities = dispatch.assign(plan, board, day)
   for index, activity in activities {
@@ -61,6 +77,15 @@ fn work(plan: Plan, edit board: [Progress], day: Day) -> List<Activity> {
   }
 
   activities
+}
+
+fn extend_timelines(activities: [Activity], edit timelines: [Timeline]) {
+  proved require activities.size == timelines.size
+  claim every i, activity in activities {
+    days_of(timelines[i].spans) == days_of((old timelines)[i].spans) + [activity]
+  }
+
+  for index, activity in activities { timelines[index].add_day(activity) }
 }
 
 fn extend_curves(plan: Plan, board: [Progress], true_hours: [Int], edit curves: [Curve]) {
