@@ -34,6 +34,10 @@ pub fn Defects.is_faulty(self, task: Size, inspections_so_far: Int) -> Bool {
 
 // Returns the hours of each task that no inspection will ever send back.
 pub fn Defects.true_hours(self, plan: Plan, board: [Progress]) -> List<Int> {
+  proved require board.size == plan.tasks.size
+  claim result.size == board.size
+  claim every task, hours in result { hours <= board[task].hours_done }
+
   is_doomed = plan.downstream(task => @is_hiding_in(plan, board, task))
   List.filled_by(plan.tasks.size, task => {
     hours_done = board[task].hours_done

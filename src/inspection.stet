@@ -38,6 +38,10 @@ pub fn settle(
   proved require fits(plan, board)
   claim fits(plan, board)
 
+  // Every verdict is made public.
+  claim result.size == found.size
+  claim every i, verdict in found { result[found.size - 1 - i].verdict == verdict }
+
   // A task keeps its hours and isn't reopened, unless it's built on one that failed.
   claim every i in 0..board.size {
     is_spared(board[i], (old board)[i])

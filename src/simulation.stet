@@ -1,5 +1,7 @@
 // Plays the days one after another, and keeps a record of them.
 
+part simulation_rules
+
 import time { Date }
 import ./board { Progress, fits }
 import ./defects { Defects }
@@ -23,18 +25,6 @@ pub data History {
 // A project's progress in hours, at the end of each day.
 pub data Curve { reported_hours: List<Int> = [], true_hours: List<Int> = [] }
 
-// Every task has exactly one activity on each of the days, and no two have a crew on the same day.
-pub spec fn is_accounted_for(timelines: [Timeline], day_count: Int) -> Bool {
-  (every timeline in timelines { days_of(timeline.spans).size == day_count })
-    and every i in 0..timelines.size {
-      every j in 0..i {
-        every day in 0..day_count {
-          not share_a_crew(days_of(timelines[i].spans)[day], days_of(timelines[j].spans)[day])
-        }
-      }
-    }
-}
-
 // Plays until everything is accepted, or to the end of `last_day`.
 pub fn play(plan: Plan, defects: Defects, first_day: Date, last_day: Date) -> History {
   require first_day <= last_day
@@ -49,18 +39,28 @@ pub fn play(plan: Plan, defects: Defects, first_day: Date, last_day: Date) -> Hi
     invariant fits(plan, board) and timelines.size == plan.tasks.size
     invariant is_accounted_for(timelines, time.days_between(first_day, date))
 
-    day = Day(plan, date)
-    activities = work(plan, edit board, day)
-    verdicts = inspection.verdicts(plan, board, day, defects)
-    inspections.append(inspection.settle(plan, edit board, date, verdicts))
-
-    extend_timelines(activities, edit timelines)
+    news = play_day(plan, defects, edit board, Day(plan, date))
+    inspections.extend(news.inspections)
+    extend_timelines(news.activities, edit timelines)
     extend_curves(plan, board, defects.true_hours(plan, board), edit curves)
     if date == last_day or board.all(progress => progress.is_accepted()) { break }
     date = date.plus_days(1) else panic("the day after one before last_day is a date")
   }
 
   History { first_day, last_day: date, board, timelines, curves, inspections }
+}
+
+// All that the people on site see happen in one day.
+data News { activities: List<Activity>, inspections: List<Inspection> }
+
+fn play_day(plan: Plan, defects: Defects, edit board: [Progress], day: Day) -> News {
+  proved require is_morning(plan, board, day)
+  claim fits(plan, board)
+  claim result.activities.size == plan.tasks.size and no_crew_is_shared(result.activities)
+
+  activities = work(plan, edit board, day)
+  verdicts = inspection.verdicts(plan, board, day, defects)
+  News { activities, inspections: inspection.settle(plan, edit board, day.date, verdicts) }
 }
 
 // Sends the crews out, and adds their hours to the board.

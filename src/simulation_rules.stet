@@ -1,0 +1,34 @@
+// What a run has to satisfy. Only proofs use these.
+
+part of simulation
+
+// Every task has exactly one activity on each of the days, and no two have a crew on the same day.
+pub spec fn is_accounted_for(timelines: [Timeline], day_count: Int) -> Bool {
+  (every timeline in timelines { days_of(timeline.spans).size == day_count })
+    and every i in 0..timelines.size {
+      every j in 0..i {
+        every day in 0..day_count {
+          not share_a_crew(days_of(timelines[i].spans)[day], days_of(timelines[j].spans)[day])
+        }
+      }
+    }
+}
+
+// Plays one morning's board twice, with any two sets of hidden defects. The assignments are the
+// same, and so is the next morning's board unless an inspection came out differently.
+pub fn hidden_defects_change_nothing(
+  plan: Plan,
+  board: [Progress],
+  day: Day,
+  one: Defects,
+  other: Defects,
+) -> Bool {
+  proved require is_morning(plan, board, day)
+  claim result
+
+  var one_board = copy board, other_board = copy board
+  one_news = play_day(plan, one, edit one_board, day)
+  other_news = play_day(plan, other, edit other_board, day)
+  one_news.activities == other_news.activities
+    and (one_news.inspections != other_news.inspections or one_board == other_board)
+}
