@@ -1,0 +1,94 @@
+package crewsim
+
+import (
+	"fmt"
+	"sync"
+	"testing"
+	"time"
+)
+
+// ministry makes projects of 100 tasks each, with one crew of each of 10 trades for every 5 projects.
+func ministry(projects int, seed uint64) Portfolio {
+	portfolio := Portfolio{Seed: seed, FirstDay: "2027-01-03", LastDay: "2066-12-31", Calendars: school().Calendars}
+	for i := range max(10, 2*projects) {
+		portfolio.Crews = append(portfolio.Crews, Crew{ID: fmt.Sprint(i), Trade: fmt.Sprint(i % 10), Calendar: "standard"})
+	}
+	for p := range projects {
+		project := fmt.Sprint(p)
+		portfolio.Projects = append(portfolio.Projects, Project{ID: project, Calendar: "standard", Priority: p % 3})
+		for i := range 100 {
+			task := Task{
+				ID: fmt.Sprint(p, "/", i), Project: project, Trade: fmt.Sprint((i + p) % 10),
+				Hours: 80 + (i*37+p*11)%240, IsOutdoor: i%2 == 0,
+				InspectionDelayDays: 7 + i%21, DefectChance: 0.1, ReworkHours: 60,
+			}
+			for _, earlier := range []int{i - 3, i - 7} {
+				if earlier >= 0 {
+					task.Prerequisites = append(task.Prerequisites, fmt.Sprint(p, "/", earlier))
+				}
+			}
+			portfolio.Tasks = append(portfolio.Tasks, task)
+		}
+	}
+	return portfolio
+}
+
+func TestGoroutinesGetTheSameReportsAsOneCaller(t *testing.T) {
+	var want [8]*Report
+	for seed := range want {
+		want[seed] = mustSimulate(t, ministry(2, uint64(seed)))
+	}
+	var group sync.WaitGroup
+	for caller := range 32 {
+		group.Add(1)
+		go func() {
+			defer group.Done()
+			seed := caller % len(want)
+			got, err := Simulate(ministry(2, uint64(seed)))
+			expectEqual(t, err, nil)
+			expectEqual(t, got, want[seed])
+			_, err = SimulateJSON(nil)
+			expectRefusal(t, err, "must be JSON, but is empty")
+		}()
+	}
+	group.Wait()
+}
+
+func TestTwentyThousandTasks(t *testing.T) {
+	portfolio := ministry(200, 1)
+	start := time.Now()
+	report := mustSimulate(t, portfolio)
+	t.Logf("played to %s in %s", report.LastDay, time.Since(start))
+
+	expectEqual(t, report.IsComplete, true)
+	hours := 0
+	for i, task := range report.Tasks {
+		hours += task.HoursWorked - portfolio.Tasks[i].Hours
+	}
+	for _, inspection := range report.Inspections {
+		for _, task := range inspection.Reopened {
+			hours -= task.HoursLost
+		}
+	}
+	if hours != 0 {
+		t.Errorf("%d hours were worked that were neither planned nor sent back", hours)
+	}
+}
+
+// Nothing may recurse along prerequisites, since a call from Go has a small stack.
+func TestDefectUnderALongChain(t *testing.T) {
+	const length = 100_000
+	portfolio := school()
+	portfolio.LastDay = "2027-06-16"
+	portfolio.Tasks = nil
+	for i := range length {
+		task := Task{ID: fmt.Sprint(i), Project: "school", Trade: "mason", Hours: 1}
+		if i > 0 {
+			task.Prerequisites = []string{fmt.Sprint(i - 1)}
+		} else {
+			task.DefectChance, task.InspectionDelayDays = 1, 3
+		}
+		portfolio.Tasks = append(portfolio.Tasks, task)
+	}
+	expectEqual(t, mustSimulate(t, portfolio).Projects[0].ReportedHours, []int{1, 2, 3, 0})
+}
