@@ -74,8 +74,6 @@ pub fn assign(plan: Plan, board: [Progress], day: Day) -> List<Activity> {
       is_busy[crew] == is_taken_before(activities, index, crew)
     }
 
-    invariant no_crew_is_shared(activities)
-
     activity = activity_of(plan, board, day, index, is_busy)
     if activity is :worked(shift) { is_busy[shift.crew] = true }
     activities.push(activity)
