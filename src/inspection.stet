@@ -48,11 +48,32 @@ pub fn settle(
       or any verdict in found { not verdict.is_passed and plan.is_built_on(i, verdict.task) }
   }
 
+  // Whatever is built on one that failed loses what it had done of its rework hours.
+  claim every verdict in found {
+    every i, task in plan.tasks {
+      if not verdict.is_passed and plan.is_built_on(i, verdict.task) {
+        board[i].hours_done == min((old board)[i].hours_done, task.safe_hours)
+      }
+    }
+  }
+
   var inspections = List<Inspection>()
 
   // Later work goes first, so that a task which passes on the day that its foundation fails ends
   // up reopened.
-  for verdict in reverse found {
+  for at, verdict in reverse found {
+    invariant every i, task in plan.tasks {
+      min(board[i].hours_done, task.safe_hours) == min((old board)[i].hours_done, task.safe_hours)
+    }
+
+    invariant every k in at..found.size {
+      every i, task in plan.tasks {
+        if not found[k].is_passed and plan.is_built_on(i, found[k].task) {
+          board[i].hours_done <= task.safe_hours
+        }
+      }
+    }
+
     board[verdict.task].inspections += 1
     if verdict.is_passed {
       board[verdict.task].stage = :accepted(date)
