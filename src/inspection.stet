@@ -61,17 +61,9 @@ pub fn settle(
 
   // Later work goes first, so that a task which passes on the day that its foundation fails ends
   // up reopened.
-  for at, verdict in reverse found {
+  for verdict in reverse found {
     invariant every i, task in plan.tasks {
       min(board[i].hours_done, task.safe_hours) == min((old board)[i].hours_done, task.safe_hours)
-    }
-
-    invariant every k in at..found.size {
-      every i, task in plan.tasks {
-        if not found[k].is_passed and plan.is_built_on(i, found[k].task) {
-          board[i].hours_done <= task.safe_hours
-        }
-      }
     }
 
     board[verdict.task].inspections += 1
