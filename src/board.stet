@@ -1,5 +1,7 @@
 // What the people on site know of each task. A board is a list of these, in the plan's order.
 
+part board_rules
+
 import time { Date }
 import ./calendar { DayHours }
 import ./plan { Plan, Task }
@@ -18,14 +20,9 @@ pub data Progress {
 // The hours that one task lost to a failed inspection.
 pub data Loss { task: Size, hours: Int }
 
-// The board has a place for each task, and an unfinished task has work left.
-pub spec fn fits(plan: Plan, board: [Progress]) -> Bool {
-  board.size == plan.tasks.size and every i, progress in board {
-    if progress.stage is :unfinished { progress.hours_done < plan.tasks[i].hours }
-  }
-}
-
 pub fn Progress.add_work(edit self, task: Task, hours: DayHours, date: Date) {
+  claim is_advanced(task, old self, hours, date, self)
+
   @hours_done += hours
   @hours_to_redo -= min(@hours_to_redo, hours)
   if @hours_done == task.hours { @stage = :finished(date) }
@@ -43,11 +40,10 @@ pub fn reopen(plan: Plan, edit board: [Progress], faulty: Size) -> List<Loss> {
 
   // Nothing that stands on the fault is missed, and none of it loses more than its rework hours.
   claim every i, task in plan.tasks {
-    if plan.is_built_on(i, faulty) {
-      board[i].hours_done == min((old board)[i].hours_done, task.safe_hours)
-        and if (old board)[i].hours_done > task.safe_hours { board[i].stage is :unfinished }
-    }
+    if plan.is_built_on(i, faulty) { is_cut_back(task, (old board)[i], board[i]) }
   }
+
+  claim every i, progress in board { progress.inspections == (old board)[i].inspections }
 
   var losses = List<Loss>()
   is_affected = plan.downstream(task => task == faulty)

@@ -24,6 +24,20 @@ pub spec fn is_taken_before(activities: [Activity], index: Int, crew: Int) -> Bo
   }
 }
 
+// The task is marked as finished or accepted, and really has all of its hours.
+pub spec fn is_finished(plan: Plan, board: [Progress], index: Size) -> Bool {
+  require index < board.size, index < plan.tasks.size
+
+  board[index].stage is not :unfinished and board[index].hours_done == plan.tasks[index].hours
+}
+
+// The task is marked as unfinished, and really has hours left.
+pub spec fn is_unfinished(plan: Plan, board: [Progress], index: Size) -> Bool {
+  require index < board.size, index < plan.tasks.size
+
+  board[index].stage is :unfinished and board[index].hours_done < plan.tasks[index].hours
+}
+
 // The task is ready, its crew has its trade, and the hours are within every limit.
 pub spec fn may_work(plan: Plan, board: [Progress], day: Day, index: Size, shift: Shift) -> Bool {
   require is_morning(plan, board, day), index < plan.tasks.size
@@ -31,7 +45,7 @@ pub spec fn may_work(plan: Plan, board: [Progress], day: Day, index: Size, shift
   task = plan.tasks[index]
   board[index].stage is :unfinished
     and (if task.earliest_start is some(start) { start <= day.date })
-    and every prerequisite in task.prerequisites { board[prerequisite].stage is not :unfinished }
+    and every prerequisite in task.prerequisites { is_finished(plan, board, prerequisite) }
     and plan.trades[task.trade].has(shift.crew)
     and 1 <= shift.hours <= task.hours - board[index].hours_done
     and shift.hours <= day.calendar_hours[plan.projects[task.project].calendar]
@@ -52,11 +66,13 @@ pub spec fn is_true_cause(
   task = plan.tasks[index]
   crews = plan.trades[task.trade]
   match cause {
-    :inspection => board[index].stage is :finished(_)
+    :inspection => board[index].stage is :finished(_) and is_finished(plan, board, index)
     :earliest_start => task.earliest_start is some(start) and day.date < start
-    :rework(blocker) => task.prerequisites.has(blocker) and board[blocker].hours_to_redo > 0
+    :rework(blocker) => task.prerequisites.has(blocker)
+      and is_unfinished(plan, board, blocker)
+      and board[blocker].hours_to_redo > 0
     :prerequisite(blocker) =>
-      task.prerequisites.has(blocker) and board[blocker].stage is :unfinished
+      task.prerequisites.has(blocker) and is_unfinished(plan, board, blocker)
     :site_closed => day.calendar_hours[plan.projects[task.project].calendar] == 0
     :heat => task.is_outdoor and day.outdoor_hours == 0
     :crews_off => every crew in crews { day.calendar_hours[plan.crews[crew].calendar] == 0 }
@@ -77,6 +93,6 @@ pub spec fn is_justified(
     :worked(shift) => may_work(plan, board, day, index, shift)
     :waited(cause) =>
       not board[index].is_accepted() and is_true_cause(plan, board, day, index, cause)
-    :done => board[index].is_accepted()
+    :done => board[index].is_accepted() and is_finished(plan, board, index)
   }
 }

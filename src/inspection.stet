@@ -3,7 +3,7 @@
 import time { Date }
 import ./board { Loss, Progress, fits, reopen }
 import ./defects { Defects }
-import ./dispatch { Day }
+import ./dispatch { Day, is_morning }
 import ./plan { Plan }
 
 pub data Verdict { task: Size, is_passed: Bool }
@@ -11,6 +11,9 @@ pub data Inspection { date: Date, verdict: Verdict, losses: List<Loss> }
 
 // Inspects every task that's due, in the plan's order.
 pub fn verdicts(plan: Plan, board: [Progress], day: Day, defects: Defects) -> List<Verdict> {
+  proved require is_morning(plan, board, day)
+  claim is_agenda(board, result)
+
   var found = List<Verdict>()
   for task, progress in board {
     if is_due(plan, progress, day, task) {
@@ -35,7 +38,7 @@ pub fn settle(
   date: Date,
   found: [Verdict],
 ) -> List<Inspection> {
-  proved require fits(plan, board)
+  proved require fits(plan, board), is_agenda(board, found)
   claim fits(plan, board)
 
   // Every verdict is made public.
@@ -61,7 +64,9 @@ pub fn settle(
 
   // Later work goes first, so that a task which passes on the day that its foundation fails ends
   // up reopened.
-  for verdict in reverse found {
+  for at, verdict in reverse found {
+    invariant fits(plan, board)
+    invariant every k in 0..at { board[found[k].task] == (old board)[found[k].task] }
     invariant every i, task in plan.tasks {
       min(board[i].hours_done, task.safe_hours) == min((old board)[i].hours_done, task.safe_hours)
     }
@@ -80,4 +85,13 @@ pub fn settle(
 
 pub spec fn is_spared(now: Progress, before: Progress) -> Bool {
   now.hours_done == before.hours_done and (now.stage == before.stage or now.stage is :accepted(_))
+}
+
+// The verdicts are on finished tasks, one each, in the plan's order.
+pub spec fn is_agenda(board: [Progress], found: [Verdict]) -> Bool {
+  every k, verdict in found {
+    verdict.task < board.size
+      and board[verdict.task].stage is :finished(_)
+      and every j in 0..k { found[j].task < verdict.task }
+  }
 }

@@ -95,6 +95,7 @@ pub fn Plan.new(input: Portfolio) -> Plan {
 // Task `upper` is `lower`, or has it as a prerequisite, directly or through others.
 pub spec fn Plan.is_built_on(self, upper: Size, lower: Size) -> Bool {
   require upper < @tasks.size
+  claim if result { lower <= upper }
   decreases upper
 
   upper == lower

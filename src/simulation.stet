@@ -3,7 +3,7 @@
 part simulation_rules
 
 import time { Date }
-import ./board { Progress, fits }
+import ./board { Progress, fits, is_advanced }
 import ./defects { Defects }
 import ./dispatch { Activity, Day, is_morning, no_crew_is_shared, share_a_crew }
 import ./inspection { Inspection }
@@ -68,6 +68,7 @@ fn work(plan: Plan, edit board: [Progress], day: Day) -> List<Activity> {
   proved require is_morning(plan, board, day)
   claim fits(plan, board)
   claim result == dispatch.assign(plan, old board, day)
+  claim is_worked(plan, old board, result, day.date, board)
 
   activities = dispatch.assign(plan, board, day)
   for index, activity in activities {

@@ -14,6 +14,24 @@ pub spec fn is_accounted_for(timelines: [Timeline], day_count: Int) -> Bool {
     }
 }
 
+// A task with a crew gains its shift's hours, and the rest of the board stays as it was.
+pub spec fn is_worked(
+  plan: Plan,
+  morning: [Progress],
+  activities: [Activity],
+  date: Date,
+  afternoon: [Progress],
+) -> Bool {
+  morning.size == activities.size == afternoon.size == plan.tasks.size
+    and every i, task in plan.tasks {
+      if activities[i] is :worked(shift) {
+        is_advanced(task, morning[i], shift.hours, date, afternoon[i])
+      } else {
+        afternoon[i] == morning[i]
+      }
+    }
+}
+
 // Plays one morning's board twice, with any two sets of hidden defects. The assignments are the
 // same, and so is the next morning's board unless an inspection came out differently.
 pub fn hidden_defects_change_nothing(

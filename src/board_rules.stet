@@ -1,0 +1,38 @@
+// What a board has to satisfy, and how it may change. Only proofs use these.
+
+part of board
+
+// The board has a place for each task, and each task's stage agrees with its hours.
+pub spec fn fits(plan: Plan, board: [Progress]) -> Bool {
+  board.size == plan.tasks.size and every i, progress in board { progress.fits(plan.tasks[i]) }
+}
+
+// A task is finished just when it has all of its hours, and then it has none to redo.
+pub spec fn Progress.fits(self, task: Task) -> Bool {
+  0 <= @hours_done <= @peak_hours() <= task.hours
+    and (@stage is :unfinished) == (@hours_done < task.hours)
+}
+
+// The most hours that the task has ever had. So `hours_to_redo` is how far it stands below that.
+pub spec fn Progress.peak_hours(self) -> Int { @hours_done + @hours_to_redo }
+
+// What a shift of so many hours does to a task.
+pub spec fn is_advanced(
+  task: Task,
+  before: Progress,
+  hours: Int,
+  date: Date,
+  after: Progress,
+) -> Bool {
+  after.hours_done == before.hours_done + hours
+    and after.peak_hours() == max(before.peak_hours(), after.hours_done)
+    and after.stage == (if after.hours_done == task.hours { :finished(date) } else { before.stage })
+    and after.inspections == before.inspections
+}
+
+// What a failed inspection does to a task that's built on the faulty one.
+pub spec fn is_cut_back(task: Task, before: Progress, after: Progress) -> Bool {
+  after.hours_done == min(before.hours_done, task.safe_hours)
+    and after.peak_hours() == before.peak_hours()
+    and after.stage is :unfinished
+}
