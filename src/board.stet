@@ -45,6 +45,14 @@ pub fn reopen(plan: Plan, edit board: [Progress], faulty: Size) -> List<Loss> {
 
   claim every i, progress in board { progress.inspections == (old board)[i].inspections }
 
+  // The list has just the tasks that lost hours, once each, with what they lost.
+  claim every loss in result { is_true_loss(old board, board, loss) }
+  claim every i, progress in board {
+    if progress.hours_done != (old board)[i].hours_done { lists(result, i) }
+  }
+
+  claim is_in_plan_order(result)
+
   var losses = List<Loss>()
   is_affected = plan.downstream(task => task == faulty)
   proof marks_are_built_on(plan, is_affected, faulty, plan.tasks.size)

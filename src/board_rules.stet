@@ -36,3 +36,21 @@ pub spec fn is_cut_back(task: Task, before: Progress, after: Progress) -> Bool {
     and after.peak_hours() == before.peak_hours()
     and after.stage is :unfinished
 }
+
+// The task lost some hours, and exactly this many.
+pub spec fn is_true_loss(before: [Progress], after: [Progress], loss: Loss) -> Bool {
+  loss.task < before.size == after.size
+    and loss.hours > 0
+    and loss.hours == before[loss.task].hours_done - after[loss.task].hours_done
+}
+
+pub spec fn lists(losses: [Loss], task: Int) -> Bool {
+  any loss in losses { loss.task == task }
+}
+
+// So no task is listed twice.
+pub spec fn is_in_plan_order(losses: [Loss]) -> Bool {
+  every k, loss in losses {
+    every j in 0..k { losses[j].task < loss.task }
+  }
+}

@@ -1,7 +1,9 @@
 // Holds each evening's inspections. This is the only way that a defect reaches the board.
 
+part inspection_rules
+
 import time { Date }
-import ./board { Loss, Progress, fits, reopen }
+import ./board { Loss, Progress, fits, is_in_plan_order, is_true_loss, lists, reopen }
 import ./defects { Defects }
 import ./dispatch { Day, is_morning }
 import ./plan { Plan }
@@ -44,6 +46,8 @@ pub fn settle(
   // Every verdict is made public.
   claim result.size == found.size
   claim every i, verdict in found { result[found.size - 1 - i].verdict == verdict }
+  claim every held in result { held.date == date }
+  claim shows_the_losses(plan, old board, board, result)
 
   // A task keeps its hours and isn't reopened, unless it's built on one that failed.
   claim every i in 0..board.size {
@@ -66,6 +70,7 @@ pub fn settle(
   // up reopened.
   for at, verdict in reverse found {
     invariant fits(plan, board)
+    invariant shows_the_losses(plan, old board, board, inspections)
     invariant every k in 0..at { board[found[k].task] == (old board)[found[k].task] }
     invariant every i, task in plan.tasks {
       min(board[i].hours_done, task.safe_hours) == min((old board)[i].hours_done, task.safe_hours)
@@ -81,17 +86,4 @@ pub fn settle(
   }
 
   inspections
-}
-
-pub spec fn is_spared(now: Progress, before: Progress) -> Bool {
-  now.hours_done == before.hours_done and (now.stage == before.stage or now.stage is :accepted(_))
-}
-
-// The verdicts are on finished tasks, one each, in the plan's order.
-pub spec fn is_agenda(board: [Progress], found: [Verdict]) -> Bool {
-  every k, verdict in found {
-    verdict.task < board.size
-      and board[verdict.task].stage is :finished(_)
-      and every j in 0..k { found[j].task < verdict.task }
-  }
 }
