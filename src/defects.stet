@@ -13,7 +13,11 @@ pub type Defects { lotteries: List<Lottery> }
 // task to see what would happen, the same defects are still there to be found.
 data Lottery { key: u64, chance: Chance }
 
+pub spec fn Defects.covers(self, plan: Plan) -> Bool { @lotteries.size == plan.tasks.size }
+
 pub fn Defects.plant(input: Portfolio, plan: Plan) -> Defects {
+  claim result.covers(plan)
+
   var rng = random.new(input.seed)
   seed_key = rng.next()
   Defects {

@@ -3,7 +3,7 @@
 part inspection_rules
 
 import time { Date }
-import ./board { Loss, Progress, fits, is_in_plan_order, is_true_loss, lists, reopen }
+import ./board { Loss, Progress, fits, is_cut_back, is_in_plan_order, is_true_loss, lists, reopen }
 import ./defects { Defects }
 import ./dispatch { Day, is_morning }
 import ./plan { Plan }
@@ -13,8 +13,9 @@ pub data Inspection { date: Date, verdict: Verdict, losses: List<Loss> }
 
 // Inspects every task that's due, in the plan's order.
 pub fn verdicts(plan: Plan, board: [Progress], day: Day, defects: Defects) -> List<Verdict> {
-  proved require is_morning(plan, board, day)
+  proved require is_morning(plan, board, day), defects.covers(plan)
   claim is_agenda(board, result)
+  claim is_fair(plan, board, day, defects, result)
 
   var found = List<Verdict>()
   for task, progress in board {
@@ -42,11 +43,8 @@ pub fn settle(
 ) -> List<Inspection> {
   proved require fits(plan, board), is_agenda(board, found)
   claim fits(plan, board)
-
-  // Every verdict is made public.
-  claim result.size == found.size
-  claim every i, verdict in found { result[found.size - 1 - i].verdict == verdict }
-  claim every held in result { held.date == date }
+  claim is_settled(plan, old board, date, found, board)
+  claim announces(result, date, found)
   claim shows_the_losses(plan, old board, board, result)
 
   // A task keeps its hours and isn't reopened, unless it's built on one that failed.
@@ -70,6 +68,7 @@ pub fn settle(
   // up reopened.
   for at, verdict in reverse found {
     invariant fits(plan, board)
+    invariant is_settled(plan, old board, date, found[at..], board)
     invariant shows_the_losses(plan, old board, board, inspections)
     invariant every k in 0..at { board[found[k].task] == (old board)[found[k].task] }
     invariant every i, task in plan.tasks {

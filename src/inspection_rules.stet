@@ -11,6 +11,69 @@ pub spec fn is_agenda(board: [Progress], found: [Verdict]) -> Bool {
   }
 }
 
+// Just the tasks that are due get a verdict, and just the faulty ones fail.
+pub spec fn is_fair(
+  plan: Plan,
+  board: [Progress],
+  day: Day,
+  defects: Defects,
+  found: [Verdict],
+) -> Bool {
+  require is_morning(plan, board, day), defects.covers(plan), is_agenda(board, found)
+
+  (every i, task in plan.tasks {
+    is_inspected(found, i)
+      == (board[i].stage is :finished(finished_on)
+        and finished_on.day_number() + task.inspection_delay_days <= day.date.day_number()
+        and day.calendar_hours[plan.projects[task.project].calendar] > 0)
+  })
+    and every verdict in found {
+      verdict.is_passed == not defects.is_faulty(verdict.task, board[verdict.task].inspections)
+    }
+}
+
+pub spec fn is_inspected(found: [Verdict], task: Int) -> Bool {
+  any verdict in found { verdict.task == task }
+}
+
+// The task failed, or is built on one that did.
+pub spec fn is_undermined(plan: Plan, found: [Verdict], task: Size) -> Bool {
+  require task < plan.tasks.size
+
+  any verdict in found {
+    not verdict.is_passed and plan.is_built_on(task, verdict.task)
+  }
+}
+
+// All that an evening does to the board. Work that's undermined is cut back, even if it passed. Any
+// other task that was inspected is accepted, and the rest stay as they were.
+pub spec fn is_settled(
+  plan: Plan,
+  before: [Progress],
+  date: Date,
+  found: [Verdict],
+  after: [Progress],
+) -> Bool {
+  before.size == after.size == plan.tasks.size and every i, task in plan.tasks {
+    after[i].inspections == before[i].inspections + (if is_inspected(found, i) { 1 } else { 0 })
+      and if is_undermined(plan, found, i) {
+        is_cut_back(task, before[i], after[i])
+      } else {
+        after[i].hours_done == before[i].hours_done
+          and after[i].hours_to_redo == before[i].hours_to_redo
+          and after[i].stage
+            == if is_inspected(found, i) { :accepted(date) } else { before[i].stage }
+      }
+  }
+}
+
+// Every verdict is made public that day, with later work first.
+pub spec fn announces(held: [Inspection], date: Date, found: [Verdict]) -> Bool {
+  held.size == found.size and every k, inspection in held {
+    inspection.date == date and inspection.verdict == found[found.size - 1 - k]
+  }
+}
+
 pub spec fn is_spared(now: Progress, before: Progress) -> Bool {
   now.hours_done == before.hours_done and (now.stage == before.stage or now.stage is :accepted(_))
 }

@@ -28,6 +28,7 @@ pub data Curve { reported_hours: List<Int> = [], true_hours: List<Int> = [] }
 // Plays until everything is accepted, or to the end of `last_day`.
 pub fn play(plan: Plan, defects: Defects, first_day: Date, last_day: Date) -> History {
   require first_day <= last_day
+  proved require defects.covers(plan)
   claim result.first_day == first_day and result.timelines.size == plan.tasks.size
   claim is_accounted_for(result.timelines, time.days_between(first_day, result.last_day) + 1)
 
@@ -54,7 +55,7 @@ pub fn play(plan: Plan, defects: Defects, first_day: Date, last_day: Date) -> Hi
 data News { activities: List<Activity>, inspections: List<Inspection> }
 
 fn play_day(plan: Plan, defects: Defects, edit board: [Progress], day: Day) -> News {
-  proved require is_morning(plan, board, day)
+  proved require is_morning(plan, board, day), defects.covers(plan)
   claim fits(plan, board)
   claim result.activities.size == plan.tasks.size and no_crew_is_shared(result.activities)
 

@@ -41,7 +41,7 @@ pub fn hidden_defects_change_nothing(
   one: Defects,
   other: Defects,
 ) -> Bool {
-  proved require is_morning(plan, board, day)
+  proved require is_morning(plan, board, day), one.covers(plan), other.covers(plan)
   claim result
 
   var one_board = copy board, other_board = copy board
