@@ -1,6 +1,8 @@
 // The hidden defects. Only this module knows the seed and the odds, which is what keeps them from
 // the plan, the board and the code that assigns crews.
 
+part defects_rules
+
 import random
 import ./board { Progress }
 import ./plan { Plan }
@@ -38,11 +40,13 @@ pub fn Defects.is_faulty(self, task: Size, inspections_so_far: Int) -> Bool {
 
 // Returns the hours of each task that no inspection will ever send back.
 pub fn Defects.true_hours(self, plan: Plan, board: [Progress]) -> List<Int> {
-  proved require board.size == plan.tasks.size
+  proved require board.size == plan.tasks.size, @covers(plan)
   claim result.size == board.size
   claim every task, hours in result { hours <= board[task].hours_done }
+  claim every task, hours in result { hours == @lasting_hours(plan, board, task) }
 
   is_doomed = plan.downstream(task => @is_hiding_in(plan, board, task))
+  proof marks_are_doomed(plan, self, board, is_doomed, plan.tasks.size)
   List.filled_by(plan.tasks.size, task => {
     hours_done = board[task].hours_done
     if is_doomed[task] { min(hours_done, plan.tasks[task].safe_hours) } else { hours_done }
