@@ -32,9 +32,7 @@ pub type Cause =
   | crews_busy
 
 pub fn Day.new(plan: Plan, date: Date) -> Day {
-  claim result.date == date and result.calendar_hours.size == plan.calendars.size
-  claim every i, calendar in plan.calendars { result.calendar_hours[i] == calendar.hours_on(date) }
-  claim result.outdoor_hours == plan.hot_season.outdoor_hours_on(date)
+  claim result.date == date and result.is_as_planned(plan)
 
   Day {
     date,

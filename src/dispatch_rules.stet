@@ -2,6 +2,13 @@
 
 part of dispatch
 
+// The day's hours are those that the plan's calendars and its season give for the date.
+pub spec fn Day.is_as_planned(self, plan: Plan) -> Bool {
+  @calendar_hours.size == plan.calendars.size
+    and (every i, calendar in plan.calendars { @calendar_hours[i] == calendar.hours_on(@date) })
+    and @outdoor_hours == plan.hot_season.outdoor_hours_on(@date)
+}
+
 // The board and the day both belong to this plan.
 pub spec fn is_morning(plan: Plan, board: [Progress], day: Day) -> Bool {
   fits(plan, board) and day.calendar_hours.size == plan.calendars.size

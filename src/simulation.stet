@@ -1,12 +1,12 @@
 // Plays the days one after another, and keeps a record of them.
 
-part simulation_rules
+part diary, simulation_rules
 
 import time { Date }
 import ./board { Progress, fits, is_advanced }
 import ./defects { Defects }
 import ./dispatch { Activity, Day, is_morning, no_crew_is_shared, share_a_crew }
-import ./inspection { Inspection }
+import ./inspection { Inspection, Verdict, announces, is_agenda, is_settled, shows_the_losses }
 import ./plan { Plan }
 import ./timeline { Timeline, days_of }
 
@@ -20,6 +20,8 @@ pub data History {
   // One for each project.
   curves: List<Curve>,
   inspections: List<Inspection>,
+  // One for each day.
+  diary: ProofOnly<List<Entry>>,
 }
 
 // A project's progress in hours, at the end of each day.
@@ -31,16 +33,28 @@ pub fn play(plan: Plan, defects: Defects, first_day: Date, last_day: Date) -> Hi
   proved require defects.covers(plan)
   claim result.first_day == first_day and result.timelines.size == plan.tasks.size
   claim is_accounted_for(result.timelines, time.days_between(first_day, result.last_day) + 1)
+  claim result.is_run_of(plan) and result.ends_on_time(last_day)
+  claim every entry in result.diary { entry.is_fair(plan, defects) }
 
   var board = List.filled(plan.tasks.size, Progress {})
   var timelines = List.filled(plan.tasks.size, Timeline())
   var curves = List.filled(plan.projects.size, Curve {})
   var inspections = List<Inspection>(), date = first_day
+  spec var diary = List<Entry>()
   loop {
     invariant fits(plan, board) and timelines.size == plan.tasks.size
     invariant is_accounted_for(timelines, time.days_between(first_day, date))
+    invariant diary.size == time.days_between(first_day, date)
+    invariant time.days_between(date, last_day) >= 0
+    invariant is_diary(plan, first_day, diary) and are_timelines_of(timelines, diary)
+    invariant if diary.last() is some(entry) { board == entry.evening } else { is_untouched(board) }
+    invariant inspections == diary.flat_map(entry => entry.inspections)
+    invariant every entry in diary {
+      entry.is_fair(plan, defects) and not is_all_accepted(entry.evening)
+    }
 
     news = play_day(plan, defects, edit board, Day(plan, date))
+    spec diary = diary + [news.entry]
     inspections.extend(news.inspections)
     extend_timelines(news.activities, edit timelines)
     extend_curves(plan, board, defects.true_hours(plan, board), edit curves)
@@ -48,20 +62,38 @@ pub fn play(plan: Plan, defects: Defects, first_day: Date, last_day: Date) -> Hi
     date = date.plus_days(1) else panic("the day after one before last_day is a date")
   }
 
-  History { first_day, last_day: date, board, timelines, curves, inspections }
+  History {
+    first_day,
+    last_day: date,
+    board,
+    timelines,
+    curves,
+    inspections,
+    diary: proof_only(diary),
+  }
 }
 
 // All that the people on site see happen in one day.
-data News { activities: List<Activity>, inspections: List<Inspection> }
+data News { activities: List<Activity>, inspections: List<Inspection>, entry: ProofOnly<Entry> }
 
 fn play_day(plan: Plan, defects: Defects, edit board: [Progress], day: Day) -> News {
   proved require is_morning(plan, board, day), defects.covers(plan)
   claim fits(plan, board)
   claim result.activities.size == plan.tasks.size and no_crew_is_shared(result.activities)
+  claim result.entry.is_lawful(plan) and result.entry.is_fair(plan, defects)
+  claim result.entry.day == day
+    and result.entry.morning == old board
+    and result.entry.evening == board
+  claim result.entry.activities == result.activities
+    and result.entry.inspections == result.inspections
 
+  spec morning = board
   activities = work(plan, edit board, day)
+  spec afternoon = board
   verdicts = inspection.verdicts(plan, board, day, defects)
-  News { activities, inspections: inspection.settle(plan, edit board, day.date, verdicts) }
+  inspections = inspection.settle(plan, edit board, day.date, verdicts)
+  spec entry = Entry { day, morning, activities, afternoon, verdicts, inspections, evening: board }
+  News { activities, inspections, entry: proof_only(entry) }
 }
 
 // Sends the crews out, and adds their hours to the board.
