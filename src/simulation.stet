@@ -1,6 +1,6 @@
 // Plays the days one after another, and keeps a record of them.
 
-part diary, simulation_rules
+part diary, secrecy, simulation_rules
 
 import time { Date }
 import ./board { Progress, fits, is_advanced }

@@ -1,0 +1,127 @@
+// Proves of whole runs that assignments never draw on defects that are still undiscovered.
+
+part of simulation
+
+// Plays a plan twice, with any two sets of hidden defects. Every task does the same thing in both
+// runs, up to and including the first day on which an inspection comes out differently.
+pub proof fn hidden_defects_change_no_run(
+  plan: Plan,
+  one: Defects,
+  other: Defects,
+  first_day: Date,
+  last_day: Date,
+) {
+  require one.covers(plan), other.covers(plan), first_day <= last_day
+  claim if play(plan, one, first_day, last_day) returns one_run {
+    if play(plan, other, first_day, last_day) returns other_run {
+      agree_until_told_apart(one_run, other_run)
+    }
+  }
+
+  if play(plan, one, first_day, last_day) returns one_run {
+    if play(plan, other, first_day, last_day) returns other_run {
+      runs_agree(plan, one_run, other_run, last_day)
+    }
+  }
+}
+
+pub spec fn agree_until_told_apart(one: History, other: History) -> Bool {
+  one.timelines.size == other.timelines.size and every i, timeline in one.timelines {
+    every n, activity in days_of(timeline.spans) {
+      if have_same_inspections(one, other, n) {
+        days_of(other.timelines[i].spans).get(n) == activity
+      }
+    }
+  }
+}
+
+// The first so many days had the same inspections, with the same results.
+pub spec fn have_same_inspections(one: History, other: History, day_count: Int) -> Bool {
+  every n in 0..day_count {
+    held_on(one.inspections, one.first_day, n) == held_on(other.inspections, other.first_day, n)
+  }
+}
+
+pub spec fn held_on(inspections: [Inspection], first_day: Date, n: Int) -> [Inspection] {
+  inspections.filter(held => time.days_between(first_day, held.date) == n)
+}
+
+proof fn runs_agree(plan: Plan, one: History, other: History, last_day: Date) {
+  require one.is_run_of(plan), other.is_run_of(plan), one.first_day == other.first_day
+  require one.ends_on_time(last_day), other.ends_on_time(last_day)
+  claim agree_until_told_apart(one, other)
+
+  prove every n in 0..one.diary.size {
+    if have_same_inspections(one, other, n) {
+      n < other.diary.size and one.diary[n].activities == other.diary[n].activities
+    }
+  } by {
+    days_agree(plan, one, other, last_day, n)
+  }
+}
+
+proof fn days_agree(plan: Plan, one: History, other: History, last_day: Date, n: Int) {
+  require one.is_run_of(plan), other.is_run_of(plan), one.first_day == other.first_day
+  require one.ends_on_time(last_day), other.ends_on_time(last_day)
+  require 0 <= n < one.diary.size, have_same_inspections(one, other, n)
+  claim n < other.diary.size and begin_alike(one.diary[n], other.diary[n])
+  decreases n
+
+  if n > 0 {
+    days_agree(plan, one, other, last_day, n - 1)
+    held_on_is_in_diary(plan, one.first_day, one.diary, n - 1)
+    held_on_is_in_diary(plan, other.first_day, other.diary, n - 1)
+    evenings_agree(plan, one.diary[n - 1], other.diary[n - 1])
+  }
+
+  prove n < other.diary.size
+  prove one.diary[n].day.date == other.diary[n].day.date
+  mornings_agree(plan, one.diary[n], other.diary[n])
+}
+
+spec fn begin_alike(one: Entry, other: Entry) -> Bool {
+  one.day == other.day and one.morning == other.morning and one.activities == other.activities
+}
+
+proof fn mornings_agree(plan: Plan, one: Entry, other: Entry) {
+  require one.is_lawful(plan), other.is_lawful(plan)
+  require one.day.is_as_planned(plan), other.day.is_as_planned(plan), one.day.date == other.day.date
+  require one.morning == other.morning
+    or (is_untouched(one.morning) and is_untouched(other.morning))
+  claim begin_alike(one, other)
+
+  prove one.day.calendar_hours == other.day.calendar_hours
+  prove one.morning == other.morning
+}
+
+proof fn evenings_agree(plan: Plan, one: Entry, other: Entry) {
+  require one.is_lawful(plan), other.is_lawful(plan)
+  require begin_alike(one, other), one.inspections == other.inspections
+  claim one.evening == other.evening
+
+  prove one.afternoon == other.afternoon
+  prove one.verdicts == other.verdicts
+}
+
+proof fn held_on_is_in_diary(plan: Plan, first_day: Date, diary: [Entry], n: Int) {
+  require is_diary(plan, first_day, diary), n >= 0
+  claim held_on(diary.flat_map(entry => entry.inspections), first_day, n)
+    == if n < diary.size { diary[n].inspections } else { [] }
+  decreases diary.size
+
+  if diary.last() is some(entry) {
+    earlier = diary[..diary.size - 1]
+    held_on_is_in_diary(plan, first_day, earlier, n)
+
+    // The last day's inspections all have its date, so they're all kept or all left out.
+    prove every held in entry.inspections {
+      time.days_between(first_day, held.date) == earlier.size
+    }
+
+    // These two steps keep the search short.
+    prove held_on(entry.inspections, first_day, n)
+      == if n == earlier.size { entry.inspections } else { [] }
+    prove diary.flat_map(one => one.inspections)
+      == earlier.flat_map(one => one.inspections) + entry.inspections
+  }
+}
