@@ -44,7 +44,19 @@ pub data Task {
   inspection_delay_days: Days,
 } where 0 <= safe_hours < hours
 
-pub fn Plan.new(input: Portfolio) -> Plan {
+pub fn Plan.new(input: Portfolio) -> Plan { checked(input.without_secrets()) }
+
+// Whatever the seed and the odds of a defect, a portfolio gets the same plan.
+pub proof fn secrets_are_left_out(one: Portfolio, other: Portfolio) {
+  require one.differs_only_in_secrets_from(other)
+  claim if Plan(one) returns one_plan {
+    if Plan(other) returns other_plan { one_plan == other_plan }
+  }
+
+  prove identical(one.without_secrets(), other.without_secrets())
+}
+
+fn checked(input: Portfolio) -> Plan {
   calendar_ids = Ids(:calendar, input.calendars.map(calendar => calendar.id))
   project_ids = Ids(:project, input.projects.map(project => project.id))
   task_ids = Ids(:task, input.tasks.map(task => task.id))

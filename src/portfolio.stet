@@ -51,6 +51,21 @@ pub data Task is Json {
   rework_hours: Hours? = none,
 } where (rework_hours else hours) <= hours, "has more rework_hours than hours"
 
+// The secrets are the seed and each task's odds of a defect.
+pub spec fn Portfolio.differs_only_in_secrets_from(self, other: Portfolio) -> Bool {
+  identical(other, Portfolio { ..self, seed: other.seed, tasks: other.tasks })
+    and other.tasks.size == @tasks.size
+    and every i, task in other.tasks {
+      identical(task, Task { ..@tasks[i], defect_chance: task.defect_chance })
+    }
+}
+
+pub fn Portfolio.without_secrets(self) -> Portfolio {
+  claim @differs_only_in_secrets_from(result)
+
+  Portfolio { ..self, seed: 0, tasks: @tasks.map(task => Task { ..task, defect_chance: 0.0 }) }
+}
+
 pub type Kind = calendar | crew | project | task
 
 // Why a portfolio can't be played.
