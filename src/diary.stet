@@ -79,6 +79,13 @@ pub spec fn History.is_run_of(self, plan: Plan) -> Bool {
     and @inspections == @diary.flat_map(entry => entry.inspections)
 }
 
+// The history is a run of this plan, and its inspectors found these defects.
+pub spec fn History.is_run_with(self, plan: Plan, defects: Defects) -> Bool {
+  defects.covers(plan) and @is_run_of(plan) and every entry in @diary {
+    entry.evening.size == plan.tasks.size and entry.is_fair(plan, defects)
+  }
+}
+
 // Play ended on the first evening that everything stood accepted, or else on `last_day`.
 pub spec fn History.ends_on_time(self, last_day: Date) -> Bool {
   time.days_between(@last_day, last_day) >= 0

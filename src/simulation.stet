@@ -1,12 +1,14 @@
 // Plays the days one after another, and keeps a record of them.
 
-part diary, secrecy, simulation_rules
+part diary, secrecy, simulation_rules, true_progress
 
 import time { Date }
 import ./board { Progress, fits, is_advanced }
 import ./defects { Defects }
 import ./dispatch { Activity, Day, is_morning, no_crew_is_shared, share_a_crew }
-import ./inspection { Inspection, Verdict, announces, is_agenda, is_settled, shows_the_losses }
+import ./inspection {
+  Inspection, Verdict, announces, is_agenda, is_settled, is_undermined, shows_the_losses,
+}
 import ./plan { Plan }
 import ./timeline { Timeline, days_of }
 
@@ -33,8 +35,7 @@ pub fn play(plan: Plan, defects: Defects, first_day: Date, last_day: Date) -> Hi
   proved require defects.covers(plan)
   claim result.first_day == first_day and result.timelines.size == plan.tasks.size
   claim is_accounted_for(result.timelines, time.days_between(first_day, result.last_day) + 1)
-  claim result.is_run_of(plan) and result.ends_on_time(last_day)
-  claim every entry in result.diary { entry.is_fair(plan, defects) }
+  claim result.is_run_with(plan, defects) and result.ends_on_time(last_day)
 
   var board = List.filled(plan.tasks.size, Progress {})
   var timelines = List.filled(plan.tasks.size, Timeline())
