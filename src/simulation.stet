@@ -1,6 +1,6 @@
 // Plays the days one after another, and keeps a record of them.
 
-part diary, secrecy, simulation_rules, true_progress
+part curve_rules, diary, secrecy, simulation_rules, true_progress
 
 import time { Date }
 import ./board { Progress, fits, is_advanced }
@@ -36,6 +36,8 @@ pub fn play(plan: Plan, defects: Defects, first_day: Date, last_day: Date) -> Hi
   claim result.first_day == first_day and result.timelines.size == plan.tasks.size
   claim is_accounted_for(result.timelines, time.days_between(first_day, result.last_day) + 1)
   claim result.is_run_with(plan, defects) and result.ends_on_time(last_day)
+  claim are_curves_of(plan, defects, result.curves, result.diary)
+  claim every curve in result.curves { is_never_taken_back(curve.true_hours, curve.reported_hours) }
 
   var board = List.filled(plan.tasks.size, Progress {})
   var timelines = List.filled(plan.tasks.size, Timeline())
@@ -49,6 +51,7 @@ pub fn play(plan: Plan, defects: Defects, first_day: Date, last_day: Date) -> Hi
     invariant time.days_between(date, last_day) >= 0
     invariant is_diary(plan, first_day, diary) and are_timelines_of(timelines, diary)
     invariant if diary.last() is some(entry) { board == entry.evening } else { is_untouched(board) }
+    invariant are_curves_of(plan, defects, curves, diary)
     invariant inspections == diary.flat_map(entry => entry.inspections)
     invariant every entry in diary {
       entry.is_fair(plan, defects) and not is_all_accepted(entry.evening)
@@ -58,12 +61,14 @@ pub fn play(plan: Plan, defects: Defects, first_day: Date, last_day: Date) -> Hi
     spec diary = diary + [news.entry]
     inspections.extend(news.inspections)
     extend_timelines(news.activities, edit timelines)
-    extend_curves(plan, board, defects.true_hours(plan, board), edit curves)
+    true_hours = defects.true_hours(plan, board)
+    prove true_hours == true_by_task(plan, defects, board)
+    extend_curves(plan, board, true_hours, edit curves)
     if date == last_day or board.all(progress => progress.is_accepted()) { break }
     date = date.plus_days(1) else panic("the day after one before last_day is a date")
   }
 
-  History {
+  history = History {
     first_day,
     last_day: date,
     board,
@@ -72,6 +77,9 @@ pub fn play(plan: Plan, defects: Defects, first_day: Date, last_day: Date) -> Hi
     inspections,
     diary: proof_only(diary),
   }
+
+  proof curves_are_never_taken_back(plan, defects, history)
+  history
 }
 
 // All that the people on site see happen in one day.
@@ -124,8 +132,22 @@ fn extend_timelines(activities: [Activity], edit timelines: [Timeline]) {
 }
 
 fn extend_curves(plan: Plan, board: [Progress], true_hours: [Int], edit curves: [Curve]) {
+  proved require board.size == true_hours.size == plan.tasks.size, curves.size == plan.projects.size
+  claim every project, curve in curves {
+    curve.reported_hours
+        == (old curves)[project].reported_hours
+          + [project_total(plan, project, reported_by_task(board))]
+      and curve.true_hours
+        == (old curves)[project].true_hours + [project_total(plan, project, true_hours)]
+  }
+
   var reported_totals = List.filled(curves.size, 0), true_totals = List.filled(curves.size, 0)
   for index, task in plan.tasks {
+    invariant every project in 0..curves.size {
+      reported_totals[project] == partial_total(plan, project, reported_by_task(board), index)
+        and true_totals[project] == partial_total(plan, project, true_hours, index)
+    }
+
     reported_totals[task.project] += board[index].hours_done
     true_totals[task.project] += true_hours[index]
   }
