@@ -1,11 +1,14 @@
 // What the caller gets back, with ids and dates in place of indexes.
 
+part report_rules
+
 import json { Json }
 import time { Date }
 import ./dispatch { Activity }
 import ./inspection { Inspection }
 import ./plan { Plan }
 import ./simulation { History }
+import ./timeline { days_of }
 
 pub data Report is Json {
   first_day: Date,
@@ -82,6 +85,9 @@ pub data InspectionReport is Json {
 pub data Reopened is Json { task: Text, hours_lost: Int }
 
 pub fn Report.new(plan: Plan, history: History) -> Report {
+  proved require history.is_run_of(plan)
+  claim result.tells_tasks(plan, history)
+
   as_listed =
     List.filled_by(plan.tasks.size, index => index).sorted_by(index => plan.tasks[index].position)
   Report {
@@ -132,8 +138,18 @@ fn inspection_report(plan: Plan, held: Inspection) -> InspectionReport {
 }
 
 fn task_report(plan: Plan, history: History, index: Size) -> TaskReport {
+  proved require index < history.timelines.size == plan.tasks.size
+  spec spans = history.timelines[index].spans
+  claim result.tells(plan, history, index)
+
   var report = TaskReport { id: plan.tasks[index].id }, day = 0
-  for span in history.timelines[index].spans {
+  for at, span in history.timelines[index].spans {
+    invariant report.id == plan.tasks[index].id and day == days_of(spans[..at]).size
+    invariant are_periods_of(plan, history.first_day, report.periods, days_of(spans[..at]))
+    invariant are_waits_of(report.waiting_days, days_of(spans[..at]))
+    invariant report.hours_worked == days_of(spans[..at]).sum(hours_of)
+    invariant report.hours_lost_to_heat == days_of(spans[..at]).sum(heat_loss_of)
+
     first = date_of(history, day)
     day += span.day_count
     period = period_of(plan, span.activity, first, date_of(history, day - 1))
@@ -153,6 +169,8 @@ fn task_report(plan: Plan, history: History, index: Size) -> TaskReport {
 }
 
 fn period_of(plan: Plan, activity: Activity, first: Date, last: Date) -> Period {
+  claim result.first == first and result.last == last and result.shows(plan, activity)
+
   match activity {
     :worked(shift) => Period {
       first,
@@ -184,5 +202,7 @@ fn describe(plan: Plan, cause: dispatch.Cause) -> (Cause, Text?) {
 }
 
 fn date_of(history: History, day: Int) -> Date {
+  claim time.days_between(history.first_day, result) == day
+
   history.first_day.plus_days(day) else panic("a day that was played has a date")
 }

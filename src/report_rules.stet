@@ -1,0 +1,106 @@
+// What a report has to say about a run. Only proofs use these.
+
+part of report
+
+// Each day that was played is in exactly one period, which says what the task did on that day.
+pub spec fn are_periods_of(
+  plan: Plan,
+  first_day: Date,
+  periods: [Period],
+  days: [Activity],
+) -> Bool {
+  (every n in 0..days.size { periods.count(period => period.includes(first_day, n)) == 1 })
+    and every period in periods {
+      first = time.days_between(first_day, period.first)
+      last = time.days_between(first_day, period.last)
+      0 <= first <= last < days.size and every n in first..=last { period.shows(plan, days[n]) }
+    }
+}
+
+// The period includes the day that's `n` days after `first_day`.
+pub spec fn Period.includes(self, first_day: Date, n: Int) -> Bool {
+  time.days_between(first_day, @first) <= n <= time.days_between(first_day, @last)
+}
+
+// So a period has a cause just when it's one of waiting.
+pub spec fn Period.shows(self, plan: Plan, activity: Activity) -> Bool {
+  @cause == cause_of(activity) and @names_blocker(plan, activity) and match activity {
+    :worked(shift) => @state == :working
+      and shift.crew < plan.crews.size
+      and @crew == plan.crews[shift.crew].id
+      and @hours_per_day == shift.hours
+      and @heat_loss_per_day == shift.hours_lost_to_heat
+    :waited(_) => @state == :waiting and @has_no_shift()
+    :done => @state == :done and @has_no_shift()
+  }
+}
+
+pub spec fn Period.has_no_shift(self) -> Bool {
+  @crew is none and @hours_per_day is none and @heat_loss_per_day is none
+}
+
+pub spec fn Period.names_blocker(self, plan: Plan, activity: Activity) -> Bool {
+  match activity {
+    :waited(:rework(blocker)) | :waited(:prerequisite(blocker)) =>
+      blocker < plan.tasks.size and @blocker == plan.tasks[blocker].id
+    else => @blocker is none
+  }
+}
+
+pub spec fn cause_of(activity: Activity) -> Cause? {
+  match activity {
+    :waited(:inspection) => :inspection
+    :waited(:earliest_start) => :earliest_start
+    :waited(:rework(_)) => :rework
+    :waited(:prerequisite(_)) => :prerequisite
+    :waited(:site_closed) => :site_closed
+    :waited(:heat) => :heat
+    :waited(:crews_off) => :crews_off
+    :waited(:crews_busy) => :crews_busy
+    :worked(_) | :done => none
+  }
+}
+
+// Each cause has the days that were charged to it, and together they have every waiting day once.
+pub spec fn are_waits_of(waiting_days: Map<Text, Int>, days: [Activity]) -> Bool {
+  (every cause: Cause {
+    (waiting_days.get(cause.name) else 0) == days.count(activity => cause_of(activity) == cause)
+  })
+    and waiting_days.values().sum() == days.count(activity => activity is :waited(_))
+    and every _, day_count in waiting_days { day_count > 0 }
+}
+
+pub spec fn hours_of(activity: Activity) -> Int {
+  if activity is :worked(shift) { shift.hours } else { 0 }
+}
+
+pub spec fn heat_loss_of(activity: Activity) -> Int {
+  if activity is :worked(shift) { shift.hours_lost_to_heat } else { 0 }
+}
+
+// The periods and the totals are those of the task with this index.
+pub spec fn TaskReport.tells(self, plan: Plan, history: History, index: Int) -> Bool {
+  opaque
+
+  require 0 <= index < history.timelines.size == plan.tasks.size
+
+  days = days_of(history.timelines[index].spans)
+  @id == plan.tasks[index].id
+    and are_periods_of(plan, history.first_day, @periods, days)
+    and are_waits_of(@waiting_days, days)
+    and @hours_worked == days.sum(hours_of)
+    and @hours_lost_to_heat == days.sum(heat_loss_of)
+}
+
+// Every task is reported, and nothing else is.
+pub spec fn Report.tells_tasks(self, plan: Plan, history: History) -> Bool {
+  @first_day == history.first_day
+    and @last_day == history.last_day
+    and @tasks.size == history.timelines.size == plan.tasks.size
+    and (every index in 0..plan.tasks.size {
+      any task in @tasks { task.tells(plan, history, index) }
+    })
+    and every task in @tasks {
+      any index in 0..plan.tasks.size { task.tells(plan, history, index) }
+    }
+}
