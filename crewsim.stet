@@ -8,6 +8,22 @@ import ./src/report { Report }
 import ./src/simulation
 
 pub fn simulate(input: Portfolio) -> Report fails Problem {
+  // A portfolio is played unless it can't be made into a plan, and the report is that of its run.
+  claim succeeds == (Plan(input) succeeds)
+  claim if Plan(input) returns planned {
+    succeeds
+      and result.tells(
+        planned,
+        simulation.play(planned, Defects.plant(input, planned), input.first_day, input.last_day),
+      )
+  }
+
+  claim if succeeds {
+    every project in result.projects {
+      simulation.is_never_taken_back(project.true_hours, project.reported_hours)
+    }
+  }
+
   checked = Plan(input)
   hidden = Defects.plant(input, checked)
   Report(checked, simulation.play(checked, hidden, input.first_day, input.last_day))

@@ -7,7 +7,7 @@ import time { Date }
 import ./dispatch { Activity }
 import ./inspection { Inspection }
 import ./plan { Plan }
-import ./simulation { History }
+import ./simulation { History, is_all_accepted }
 import ./timeline { days_of }
 
 pub data Report is Json {
@@ -85,8 +85,8 @@ pub data InspectionReport is Json {
 pub data Reopened is Json { task: Text, hours_lost: Int }
 
 pub fn Report.new(plan: Plan, history: History) -> Report {
-  proved require history.is_run_of(plan)
-  claim result.tells_tasks(plan, history)
+  proved require history.is_run_of(plan), history.curves.size == plan.projects.size
+  claim result.tells(plan, history)
 
   as_listed =
     List.filled_by(plan.tasks.size, index => index).sorted_by(index => plan.tasks[index].position)
@@ -101,6 +101,10 @@ pub fn Report.new(plan: Plan, history: History) -> Report {
 }
 
 fn project_report(plan: Plan, history: History, project: Size) -> ProjectReport {
+  proved require project < history.curves.size == plan.projects.size,
+    history.board.size == plan.tasks.size
+  claim result.tells(plan, history, project)
+
   curve = history.curves[project]
   total_hours = plan.tasks.sum(task => if task.project == project { task.hours } else { 0 })
   ProjectReport {
@@ -115,6 +119,9 @@ fn project_report(plan: Plan, history: History, project: Size) -> ProjectReport 
 }
 
 fn acceptance(plan: Plan, history: History, project: Size) -> Date? {
+  proved require history.board.size == plan.tasks.size
+  claim is_acceptance(plan, history, project, result)
+
   var latest = history.first_day
   for index, task in plan.tasks {
     if task.project != project { continue }
@@ -126,6 +133,8 @@ fn acceptance(plan: Plan, history: History, project: Size) -> Date? {
 }
 
 fn inspection_report(plan: Plan, held: Inspection) -> InspectionReport {
+  claim result.tells(plan, held)
+
   InspectionReport {
     date: held.date,
     task: plan.tasks[held.verdict.task].id,

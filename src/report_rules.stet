@@ -2,6 +2,17 @@
 
 part of report
 
+// All of the report is as the run went.
+pub spec fn Report.tells(self, plan: Plan, history: History) -> Bool {
+  @is_complete == is_all_accepted(history.board)
+    and @tells_tasks(plan, history)
+    and @projects.size == history.curves.size == plan.projects.size
+    and history.board.size == plan.tasks.size
+    and (every index, project in @projects { project.tells(plan, history, index) })
+    and @inspections.size == history.inspections.size
+    and every index, held in @inspections { held.tells(plan, history.inspections[index]) }
+}
+
 // Each day that was played is in exactly one period, which says what the task did on that day.
 pub spec fn are_periods_of(
   plan: Plan,
@@ -102,5 +113,54 @@ pub spec fn Report.tells_tasks(self, plan: Plan, history: History) -> Bool {
     })
     and every task in @tasks {
       any index in 0..plan.tasks.size { task.tells(plan, history, index) }
+    }
+}
+
+pub spec fn ProjectReport.tells(self, plan: Plan, history: History, project: Int) -> Bool {
+  require 0 <= project < history.curves.size == plan.projects.size
+  require history.board.size == plan.tasks.size
+
+  @id == plan.projects[project].id
+    and @total_hours == plan.tasks.filter(task => task.project == project).sum(task => task.hours)
+    and @reported_hours == history.curves[project].reported_hours
+    and @true_hours == history.curves[project].true_hours
+    and is_finish(@reported_finish, history.first_day, @reported_hours, @total_hours)
+    and is_finish(@true_finish, history.first_day, @true_hours, @total_hours)
+    and is_acceptance(plan, history, project, @accepted)
+}
+
+// It's the first day on which the curve reaches the total, or none if it never does.
+pub spec fn is_finish(finish: Date?, first_day: Date, curve: [Int], total: Int) -> Bool {
+  date = finish else return not curve.has(total)
+  day = time.days_between(first_day, date)
+  0 <= day < curve.size and curve[day] == total and not curve[..day].has(total)
+}
+
+// It's the day on which the last of the project's tasks was accepted, or none if one of them isn't.
+pub spec fn is_acceptance(plan: Plan, history: History, project: Int, accepted: Date?) -> Bool {
+  require history.board.size == plan.tasks.size
+
+  date = accepted else return any i, task in plan.tasks {
+    task.project == project and history.board[i].stage is not :accepted(_)
+  }
+
+  (every i, task in plan.tasks {
+    if task.project == project { history.board[i].stage is :accepted(on) and on <= date }
+  })
+    and (date == history.first_day or any i, task in plan.tasks {
+      task.project == project and history.board[i].stage == :accepted(date)
+    })
+}
+
+pub spec fn InspectionReport.tells(self, plan: Plan, held: Inspection) -> Bool {
+  @date == held.date
+    and held.verdict.task < plan.tasks.size
+    and @task == plan.tasks[held.verdict.task].id
+    and @is_passed == held.verdict.is_passed
+    and @reopened.size == held.losses.size
+    and every i, loss in held.losses {
+      loss.task < plan.tasks.size
+        and @reopened[i].task == plan.tasks[loss.task].id
+        and @reopened[i].hours_lost == loss.hours
     }
 }
