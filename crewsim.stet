@@ -18,6 +18,7 @@ pub fn simulate(input: Portfolio) -> Report fails Problem {
       )
   }
 
+  claim if succeeds { result.has_no_double_booking() }
   claim if succeeds {
     every project in result.projects {
       simulation.is_never_taken_back(project.true_hours, project.reported_hours)

@@ -44,7 +44,17 @@ pub data Task {
   inspection_delay_days: Days,
 } where 0 <= safe_hours < hours
 
-pub fn Plan.new(input: Portfolio) -> Plan { checked(input.without_secrets()) }
+pub fn Plan.new(input: Portfolio) -> Plan {
+  claim if succeeds { result.names_crews_apart() }
+
+  checked(input.without_secrets())
+}
+
+pub spec fn Plan.names_crews_apart(self) -> Bool {
+  every i, crew in @crews {
+    every j in 0..i { @crews[j].id != crew.id }
+  }
+}
 
 // Whatever the seed and the odds of a defect, a portfolio gets the same plan.
 pub proof fn secrets_are_left_out(one: Portfolio, other: Portfolio) {
@@ -57,6 +67,8 @@ pub proof fn secrets_are_left_out(one: Portfolio, other: Portfolio) {
 }
 
 fn checked(input: Portfolio) -> Plan {
+  claim if succeeds { result.names_crews_apart() }
+
   calendar_ids = Ids(:calendar, input.calendars.map(calendar => calendar.id))
   project_ids = Ids(:project, input.projects.map(project => project.id))
   task_ids = Ids(:task, input.tasks.map(task => task.id))
@@ -133,6 +145,12 @@ pub fn Plan.downstream(self, is_source: fn(Size) -> Bool) -> List<Bool> {
 type Ids { kind: Kind, positions: Map<Text, Size> }
 
 fn Ids.new(kind: Kind, ids: [Text]) -> Ids {
+  claim if succeeds {
+    every i, id in ids {
+      every j in 0..i { ids[j] != id }
+    }
+  }
+
   var positions = Map<Text, Size>()
   for position, id in ids {
     if positions.has(id) { fail Problem.duplicate(kind, id) }

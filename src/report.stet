@@ -7,7 +7,7 @@ import time { Date }
 import ./dispatch { Activity }
 import ./inspection { Inspection }
 import ./plan { Plan }
-import ./simulation { History, is_all_accepted }
+import ./simulation { History, is_accounted_for, is_all_accepted }
 import ./timeline { days_of }
 
 pub data Report is Json {
@@ -86,16 +86,26 @@ pub data Reopened is Json { task: Text, hours_lost: Int }
 
 pub fn Report.new(plan: Plan, history: History) -> Report {
   proved require history.is_run_of(plan), history.curves.size == plan.projects.size
+  proved require is_accounted_for(history.timelines, history.diary.size), plan.names_crews_apart()
   claim result.tells(plan, history)
+  claim result.has_no_double_booking()
 
   as_listed =
     List.filled_by(plan.tasks.size, index => index).sorted_by(index => plan.tasks[index].position)
+  tasks = as_listed.map(index => task_report(plan, history, index))
+  prove every i, task in tasks {
+    every j in 0..i { not task.shares_a_crew_with(tasks[j]) }
+  } by {
+    prove as_listed[i] != as_listed[j]
+    tasks_share_no_crew(plan, history, as_listed[i], tasks[i], as_listed[j], tasks[j])
+  }
+
   Report {
     first_day: history.first_day,
     last_day: history.last_day,
     is_complete: history.board.all(progress => progress.is_accepted()),
     projects: List.filled_by(plan.projects.size, index => project_report(plan, history, index)),
-    tasks: as_listed.map(index => task_report(plan, history, index)),
+    tasks,
     inspections: history.inspections.map(held => inspection_report(plan, held)),
   }
 }

@@ -164,3 +164,55 @@ pub spec fn InspectionReport.tells(self, plan: Plan, held: Inspection) -> Bool {
         and @reopened[i].hours_lost == loss.hours
     }
 }
+
+// No crew's name is on two tasks on the same date.
+pub spec fn Report.has_no_double_booking(self) -> Bool {
+  every i, task in @tasks {
+    every j in 0..i { not task.shares_a_crew_with(@tasks[j]) }
+  }
+}
+
+pub spec fn TaskReport.shares_a_crew_with(self, other: TaskReport) -> Bool {
+  any a in @periods {
+    any b in other.periods {
+      a.crew is not none
+        and a.crew == b.crew
+        and time.days_between(a.first, b.last) >= 0
+        and time.days_between(b.first, a.last) >= 0
+    }
+  }
+}
+
+proof fn tasks_share_no_crew(
+  plan: Plan,
+  history: History,
+  i: Int,
+  one: TaskReport,
+  j: Int,
+  other: TaskReport,
+) {
+  require history.timelines.size == plan.tasks.size,
+    0 <= i < plan.tasks.size,
+    0 <= j < plan.tasks.size,
+    i != j
+  require is_accounted_for(history.timelines, history.diary.size), plan.names_crews_apart()
+  require one.tells(plan, history, i), other.tells(plan, history, j)
+  claim not one.shares_a_crew_with(other)
+
+  prove every a in one.periods {
+    every b in other.periods {
+      if a.crew is not none
+          and time.days_between(a.first, b.last) >= 0
+          and time.days_between(b.first, a.last) >= 0 {
+        a.crew != b.crew
+      }
+    }
+  } by {
+    day = max(
+      time.days_between(history.first_day, a.first),
+      time.days_between(history.first_day, b.first),
+    )
+    prove a.shows(plan, days_of(history.timelines[i].spans)[day])
+    prove b.shows(plan, days_of(history.timelines[j].spans)[day])
+  }
+}
