@@ -32,6 +32,47 @@ pub spec fn is_worked(
     }
 }
 
+// Whatever a task's timeline shows for a day was allowed, or was true, on that morning.
+pub proof fn every_day_is_justified(plan: Plan, run: History, task: Size, day: Int) {
+  require run.is_run_of(plan), task < plan.tasks.size, 0 <= day < run.diary.size
+
+  spec entry = run.diary[day]
+  spec activity = days_of(run.timelines[task].spans)[day]
+  claim dispatch.is_justified(plan, entry.morning, entry.day, task, activity)
+  claim if activity is :waited(:crews_busy) {
+    every crew in plan.trades[plan.tasks[task].trade] {
+      entry.day.calendar_hours[plan.crews[crew].calendar] == 0
+        or dispatch.is_taken_before(entry.activities, task, crew)
+    }
+  }
+}
+
+// A task's `hours_to_redo` are what it lacks of the most that it had on any day so far. So a wait
+// is only charged to rework when the blocker really has fewer hours than it once did.
+pub proof fn hours_to_redo_were_once_done(plan: Plan, run: History, task: Size, day: Int) {
+  require run.is_run_of(plan), task < plan.tasks.size, 0 <= day < run.diary.size
+
+  spec now = run.diary[day].evening[task]
+  claim every earlier in 0..=day {
+    run.diary[earlier].afternoon[task].hours_done <= now.hours_done + now.hours_to_redo
+  }
+
+  claim any earlier in 0..=day {
+    run.diary[earlier].afternoon[task].hours_done == now.hours_done + now.hours_to_redo
+  }
+
+  decreases day
+
+  if day > 0 { hours_to_redo_were_once_done(plan, run, task, day - 1) }
+  day_keeps_the_peak(plan, run.diary[day], task)
+}
+
+proof fn day_keeps_the_peak(plan: Plan, entry: Entry, task: Size) {
+  require entry.is_lawful(plan), task < plan.tasks.size
+  claim entry.evening[task].peak_hours()
+    == max(entry.morning[task].peak_hours(), entry.afternoon[task].hours_done)
+}
+
 // Plays one morning's board twice, with any two sets of hidden defects. The assignments are the
 // same, and so is the next morning's board unless an inspection came out differently.
 pub fn hidden_defects_change_nothing(
