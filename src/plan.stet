@@ -1,6 +1,8 @@
 // A portfolio that has been checked, with its ids turned into indexes and its tasks ranked.
 // It must never hold the seed or the odds of a defect, since crews are assigned from it.
 
+part plan_rules
+
 import graph { Graph }
 import time { Date }
 import ./calendar { Calendar, HotSeason }
@@ -45,15 +47,9 @@ pub data Task {
 } where 0 <= safe_hours < hours
 
 pub fn Plan.new(input: Portfolio) -> Plan {
-  claim if succeeds { result.names_crews_apart() }
+  claim if succeeds { result.stands_for(input) and result.names_crews_apart() }
 
   checked(input.without_secrets())
-}
-
-pub spec fn Plan.names_crews_apart(self) -> Bool {
-  every i, crew in @crews {
-    every j in 0..i { @crews[j].id != crew.id }
-  }
 }
 
 // Whatever the seed and the odds of a defect, a portfolio gets the same plan.
@@ -67,7 +63,7 @@ pub proof fn secrets_are_left_out(one: Portfolio, other: Portfolio) {
 }
 
 fn checked(input: Portfolio) -> Plan {
-  claim if succeeds { result.names_crews_apart() }
+  claim if succeeds { result.stands_for(input) and result.names_crews_apart() }
 
   calendar_ids = Ids(:calendar, input.calendars.map(calendar => calendar.id))
   project_ids = Ids(:project, input.projects.map(project => project.id))
@@ -76,6 +72,12 @@ fn checked(input: Portfolio) -> Plan {
 
   var crews = List<Crew>(), trades = List<List<Size>>(), trade_indexes = Map<Text, Size>()
   for index, crew in input.crews {
+    invariant crews.size == index and are_grouped(input.crews[..index], trades, trade_indexes)
+    invariant every i, known in crews {
+      known.id == input.crews[i].id
+        and input.calendars.get(known.calendar)?.id == input.crews[i].calendar
+    }
+
     crews.push(Crew { id: crew.id, calendar: calendar_ids.find(crew.calendar, :crew, crew.id) })
     trade = trade_indexes.get_or_insert(crew.trade, trades.size)
     if trade == trades.size { trades.push([]) }
@@ -89,6 +91,17 @@ fn checked(input: Portfolio) -> Plan {
 
   var tasks = List<Task>(), total_hours = 0
   for position, task in input.tasks {
+    invariant tasks.size == position and every i, known in tasks {
+      known.position == i
+        and known.has_terms_of(input.tasks[i])
+        and input.projects.get(known.project)?.id == input.tasks[i].project
+        and trade_indexes.get(input.tasks[i].trade) == known.trade
+        and known.prerequisites.size == input.tasks[i].prerequisites.size
+        and every k, prerequisite in known.prerequisites {
+          input.tasks.get(prerequisite)?.id == input.tasks[i].prerequisites[k]
+        }
+    }
+
     // Every later sum of hours is at most this one, or at most the hours that were worked.
     total_hours = total_hours.checked_add(task.hours) else fail Problem.too_many_hours
     trade = trade_indexes.get(task.trade) else fail Problem.no_crew(task.trade, task.id)
@@ -146,6 +159,10 @@ type Ids { kind: Kind, positions: Map<Text, Size> }
 
 fn Ids.new(kind: Kind, ids: [Text]) -> Ids {
   claim if succeeds {
+    every id, position in result.positions { ids.get(position) == id }
+  }
+
+  claim if succeeds {
     every i, id in ids {
       every j in 0..i { ids[j] != id }
     }
@@ -168,6 +185,15 @@ fn Ids.find(self, id: Str, user_kind: Kind, user: Str) -> Size {
 // position. A task takes the highest priority of any that's built on it, or a minor project could
 // hold up a major one. So a prerequisite always outranks the tasks that need it.
 fn ranked(take tasks: List<Task>, project_priorities: [Int]) -> List<Task> {
+  proved require every i, task in tasks { task.position == i }
+  claim if succeeds {
+    result.size == (old tasks).size
+      and (every task in result { is_moved(task, result, old tasks) })
+      and every position in 0..result.size {
+        any task in result { task.position == position }
+      }
+  }
+
   needs = Graph.of(tasks, (edit edges, task) => {
     for prerequisite in task.prerequisites { edges.add(prerequisite) }
   })
@@ -187,10 +213,26 @@ fn ranked(take tasks: List<Task>, project_priorities: [Int]) -> List<Task> {
 
   tasks.sort_by(task => (-i128(priorities[task.position]), -chains[task.position]))
 
+  spec sorted = tasks
+  prove every task in sorted { (old tasks).get(task.position) == task }
+  prove every position in 0..sorted.size {
+    any task in sorted { task.position == position }
+  } by {
+    prove sorted.has((old tasks)[position])
+  }
+
   var ranks = List<Size>.filled(tasks.size, 0)
-  for rank, task in tasks { ranks[task.position] = rank }
+  for rank, task in tasks {
+    invariant ranks.size == sorted.size and every done in 0..rank {
+      sorted.get(ranks[sorted[done].position])?.position == sorted[done].position
+    }
+
+    ranks[task.position] = rank
+  }
+
+  prove every position, rank in ranks { sorted.get(rank)?.position == position }
   for edit task in tasks {
-    for edit prerequisite in task.prerequisites { prerequisite = ranks[prerequisite] }
+    task.prerequisites = task.prerequisites.map(position => ranks[position])
   }
 
   tasks

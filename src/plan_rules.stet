@@ -1,0 +1,84 @@
+// What a plan has to keep of the portfolio that it was made from. Only proofs use these.
+
+part of plan
+
+// The plan has the caller's tasks, crews, sites and calendars, with every id looked up rightly.
+pub spec fn Plan.stands_for(self, input: Portfolio) -> Bool {
+  @hot_season == input.hot_season
+    and @calendars == input.calendars
+    and @crews.size == input.crews.size
+    and (every i, crew in @crews {
+      crew.id == input.crews[i].id and @calendars[crew.calendar].id == input.crews[i].calendar
+    })
+    and @projects.size == input.projects.size
+    and (every i, project in @projects {
+      project.id == input.projects[i].id
+        and @calendars[project.calendar].id == input.projects[i].calendar
+    })
+    and @tasks.size == input.tasks.size
+    and (every task in @tasks {
+      task.position < input.tasks.size and @keeps_task(input, task, input.tasks[task.position])
+    })
+    and every position in 0..input.tasks.size {
+      any task in @tasks { task.position == position }
+    }
+}
+
+pub spec fn Plan.keeps_task(self, input: Portfolio, task: Task, listed: portfolio.Task) -> Bool {
+  task.has_terms_of(listed)
+    and task.project < @projects.size
+    and @projects[task.project].id == listed.project
+    and task.trade < @trades.size
+    and (every i, crew in input.crews {
+      @trades[task.trade].has(i) == (crew.trade == listed.trade)
+    })
+    and names_match(task.prerequisites, @tasks, listed.prerequisites)
+}
+
+pub spec fn Task.has_terms_of(self, listed: portfolio.Task) -> Bool {
+  @id == listed.id
+    and @hours == listed.hours
+    and @hours - @safe_hours == (listed.rework_hours else listed.hours)
+    and @is_outdoor == listed.is_outdoor
+    and @earliest_start == listed.earliest_start
+    and @inspection_delay_days == listed.inspection_delay_days
+}
+
+// The indexes are those of the tasks with these ids.
+pub spec fn names_match(indexes: [Size], tasks: [Task], ids: [portfolio.Id]) -> Bool {
+  indexes.size == ids.size
+    and every k, index in indexes { index < tasks.size and tasks[index].id == ids[k] }
+}
+
+pub spec fn Plan.names_crews_apart(self) -> Bool {
+  every i, crew in @crews {
+    every j in 0..i { @crews[j].id != crew.id }
+  }
+}
+
+// Each trade has an index of its own, and the list there has just the crews of that trade.
+spec fn are_grouped(
+  crews: [portfolio.Crew],
+  trades: [List<Size>],
+  indexes: Map<Text, Size>,
+) -> Bool {
+  (every crew in crews { indexes.has(crew.trade) }) and every name, index in indexes {
+    index < trades.size
+      and (every other, other_index in indexes { other == name or other_index != index })
+      and (every crew in trades[index] { crew < crews.size and crews[crew].trade == name })
+      and every i, crew in crews {
+        if crew.trade == name { trades[index].has(i) }
+      }
+  }
+}
+
+// It's the same task, and its prerequisites are still the same tasks in their new places.
+spec fn is_moved(task: Task, now: [Task], before: [Task]) -> Bool {
+  task.position < before.size
+    and task == Task { ..before[task.position], prerequisites: task.prerequisites }
+    and task.prerequisites.size == before[task.position].prerequisites.size
+    and every k, prerequisite in task.prerequisites {
+      prerequisite < now.size
+        and now[prerequisite].position == before[task.position].prerequisites[k]
+    }
+}
