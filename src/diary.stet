@@ -18,6 +18,10 @@ pub data Entry {
 pub spec fn Entry.is_lawful(self, plan: Plan) -> Bool {
   opaque
 
+  claim if result {
+    @morning.size == @afternoon.size == @evening.size == plan.tasks.size
+  }
+
   is_morning(plan, @morning, @day)
     and dispatch.assign(plan, @morning, @day) returns _
     and dispatch.assign(plan, @morning, @day) == @activities
