@@ -7,7 +7,7 @@ import ./src/portfolio { Portfolio, Problem }
 import ./src/report { Report }
 import ./src/simulation
 
-pub fn simulate(input: Portfolio) -> Report fails Problem {
+pub fn simulate(input: Portfolio) -> Report fails Problem uses nothing {
   // A portfolio is played unless it can't be made into a plan, and the report is that of its run.
   claim succeeds == (Plan(input) succeeds)
   claim if Plan(input) returns planned {
@@ -35,7 +35,7 @@ pub data Refusal { message: Text }
 
 // Takes a Portfolio and returns its Report, both as JSON. A field that Portfolio doesn't have is
 // refused, since a misspelled one would silently change the dates.
-export fn simulate_json(request: [u8]) -> Text fails Refusal {
+export fn simulate_json(request: [u8]) -> Text fails Refusal uses nothing {
   input = json.decode_strict<Portfolio>(request) catch e { fail Refusal { message: "{e}" } }
   played = simulate(input) catch problem { fail Refusal { message: "{problem}" } }
   json.encode(played)

@@ -20,6 +20,11 @@ pub spec fn Defects.covers(self, plan: Plan) -> Bool { @lotteries.size == plan.t
 pub fn Defects.plant(input: Portfolio, plan: Plan) -> Defects {
   claim result.covers(plan)
 
+  // Each task draws at its own odds, however the plan has ranked it.
+  claim every i, task in plan.tasks {
+    identical(result.lotteries[i].chance, input.tasks[task.position].defect_chance)
+  }
+
   var rng = random.new(input.seed)
   seed_key = rng.next()
   Defects {
@@ -33,6 +38,10 @@ pub fn Defects.plant(input: Portfolio, plan: Plan) -> Defects {
 // Says whether the work that a task does for its next inspection is faulty. A mistake is only put
 // right once an inspector has pointed it out, so work that's torn out before that repeats it.
 pub fn Defects.is_faulty(self, task: Size, inspections_so_far: Int) -> Bool {
+  // Work with no chance of a defect never fails, and work with every chance never passes.
+  claim if @lotteries[task].chance == 0.0 { not result }
+  claim if @lotteries[task].chance == 1.0 { result }
+
   lottery = @lotteries[task]
   var rng = random.stream(lottery.key, inspections_so_far)
   rng.float() < lottery.chance
