@@ -20,14 +20,15 @@ pub fn simulate(input: Portfolio) -> Report fails Problem uses nothing {
 
   claim if succeeds { result.has_no_double_booking() }
   claim if succeeds {
-    every project in result.projects {
-      simulation.is_never_taken_back(project.true_hours, project.reported_hours)
-    }
+    every project in result.projects { project.is_cautious() }
   }
 
   checked = Plan(input)
   hidden = Defects.plant(input, checked)
-  Report(checked, simulation.play(checked, hidden, input.first_day, input.last_day))
+  history = simulation.play(checked, hidden, input.first_day, input.last_day)
+  played = Report(checked, history)
+  proof report.projects_are_cautious(checked, hidden, history, played)
+  played
 }
 
 // Why a request can't be played, in words for whoever supplied it.

@@ -84,3 +84,12 @@ proof fn totals_are_kept(
     true_progress_is_kept(plan, defects, run, task, day, later)
   }
 }
+
+// A project never reports more hours than its tasks have.
+pub proof fn reported_is_within_total(plan: Plan, run: History, project: Int, day: Int) {
+  require run.is_run_of(plan), 0 <= day < run.diary.size
+  claim project_total(plan, project, reported_by_task(run.diary[day].evening))
+    <= plan.tasks.filter(task => task.project == project).sum(task => task.hours)
+
+  prove fits(plan, run.diary[day].evening)
+}

@@ -4,6 +4,7 @@ part report_rules
 
 import json { Json }
 import time { Date }
+import ./defects { Defects }
 import ./dispatch { Activity }
 import ./inspection { Inspection }
 import ./plan { Plan }

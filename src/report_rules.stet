@@ -216,3 +216,28 @@ proof fn tasks_share_no_crew(
     prove b.shows(plan, days_of(history.timelines[j].spans)[day])
   }
 }
+
+// True progress is never taken back, and the true finish is never the earlier of the two.
+pub spec fn ProjectReport.is_cautious(self) -> Bool {
+  simulation.is_never_taken_back(@true_hours, @reported_hours)
+    and (every hours in @reported_hours { hours <= @total_hours })
+    and if @true_finish is some(truly) {
+      @reported_finish is some(reported) and time.days_between(reported, truly) >= 0
+    }
+}
+
+pub proof fn projects_are_cautious(plan: Plan, defects: Defects, history: History, report: Report) {
+  require history.is_run_with(plan, defects), report.tells(plan, history)
+  require simulation.are_curves_of(plan, defects, history.curves, history.diary)
+  require every curve in history.curves {
+    simulation.is_never_taken_back(curve.true_hours, curve.reported_hours)
+  }
+
+  claim every project in report.projects { project.is_cautious() }
+
+  prove every index, project in report.projects {
+    every day, hours in project.reported_hours { hours <= project.total_hours }
+  } by {
+    simulation.reported_is_within_total(plan, history, index, day)
+  }
+}
