@@ -19,6 +19,11 @@ pub fn verdicts(plan: Plan, board: [Progress], day: Day, defects: Defects) -> Li
 
   var found = List<Verdict>()
   for task, progress in board {
+    // The prover can find these by itself, but only by a long search.
+    invariant is_agenda(board, found) and every verdict in found { verdict.task < task }
+    invariant every i in 0..task { is_inspected(found, i) == falls_due(plan, board[i], day, i) }
+    invariant every verdict in found { verdict.is_right(plan, board, defects) }
+
     if is_due(plan, progress, day, task) {
       found.push(Verdict { task, is_passed: not defects.is_faulty(task, progress.inspections) })
     }

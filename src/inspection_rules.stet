@@ -21,15 +21,26 @@ pub spec fn is_fair(
 ) -> Bool {
   require is_morning(plan, board, day), defects.covers(plan), is_agenda(board, found)
 
-  (every i, task in plan.tasks {
-    is_inspected(found, i)
-      == (board[i].stage is :finished(finished_on)
-        and finished_on.day_number() + task.inspection_delay_days <= day.date.day_number()
-        and day.calendar_hours[plan.projects[task.project].calendar] > 0)
-  })
-    and every verdict in found {
-      verdict.is_passed == not defects.is_faulty(verdict.task, board[verdict.task].inspections)
-    }
+  (every i, progress in board { is_inspected(found, i) == falls_due(plan, progress, day, i) })
+    and every verdict in found { verdict.is_right(plan, board, defects) }
+}
+
+pub spec fn Verdict.is_right(self, plan: Plan, board: [Progress], defects: Defects) -> Bool {
+  opaque
+
+  require defects.covers(plan), @task < board.size == plan.tasks.size
+
+  @is_passed == not defects.is_faulty(@task, board[@task].inspections)
+}
+
+// The task is finished, its delay is over, and its site is open.
+pub spec fn falls_due(plan: Plan, progress: Progress, day: Day, index: Size) -> Bool {
+  require index < plan.tasks.size, day.calendar_hours.size == plan.calendars.size
+
+  task = plan.tasks[index]
+  progress.stage is :finished(finished_on)
+    and finished_on.day_number() + task.inspection_delay_days <= day.date.day_number()
+    and day.calendar_hours[plan.projects[task.project].calendar] > 0
 }
 
 pub spec fn is_inspected(found: [Verdict], task: Int) -> Bool {

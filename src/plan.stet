@@ -58,8 +58,6 @@ pub proof fn secrets_are_left_out(one: Portfolio, other: Portfolio) {
   claim if Plan(one) returns one_plan {
     if Plan(other) returns other_plan { one_plan == other_plan }
   }
-
-  prove identical(one.without_secrets(), other.without_secrets())
 }
 
 fn checked(input: Portfolio) -> Plan {
@@ -215,11 +213,6 @@ fn ranked(take tasks: List<Task>, project_priorities: [Int]) -> List<Task> {
 
   spec sorted = tasks
   prove every task in sorted { (old tasks).get(task.position) == task }
-  prove every position in 0..sorted.size {
-    any task in sorted { task.position == position }
-  } by {
-    prove sorted.has((old tasks)[position])
-  }
 
   var ranks = List<Size>.filled(tasks.size, 0)
   for rank, task in tasks {

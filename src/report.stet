@@ -97,7 +97,6 @@ pub fn Report.new(plan: Plan, history: History) -> Report {
   prove every i, task in tasks {
     every j in 0..i { not task.shares_a_crew_with(tasks[j]) }
   } by {
-    prove as_listed[i] != as_listed[j]
     tasks_share_no_crew(plan, history, as_listed[i], tasks[i], as_listed[j], tasks[j])
   }
 

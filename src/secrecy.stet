@@ -74,8 +74,6 @@ proof fn days_agree(plan: Plan, one: History, other: History, last_day: Date, n:
     evenings_agree(plan, one.diary[n - 1], other.diary[n - 1])
   }
 
-  prove n < other.diary.size
-  prove one.diary[n].day.date == other.diary[n].day.date
   mornings_agree(plan, one.diary[n], other.diary[n])
 }
 
@@ -89,9 +87,6 @@ proof fn mornings_agree(plan: Plan, one: Entry, other: Entry) {
   require one.morning == other.morning
     or (is_untouched(one.morning) and is_untouched(other.morning))
   claim begin_alike(one, other)
-
-  prove one.day.calendar_hours == other.day.calendar_hours
-  prove one.morning == other.morning
 }
 
 proof fn evenings_agree(plan: Plan, one: Entry, other: Entry) {
@@ -99,6 +94,7 @@ proof fn evenings_agree(plan: Plan, one: Entry, other: Entry) {
   require begin_alike(one, other), one.inspections == other.inspections
   claim one.evening == other.evening
 
+  // The same shifts give the same afternoon, and the same inspections announce the same verdicts.
   prove one.afternoon == other.afternoon
   prove one.verdicts == other.verdicts
 }
@@ -118,10 +114,8 @@ proof fn held_on_is_in_diary(plan: Plan, first_day: Date, diary: [Entry], n: Int
       time.days_between(first_day, held.date) == earlier.size
     }
 
-    // These two steps keep the search short.
+    // This step keeps the search short.
     prove held_on(entry.inspections, first_day, n)
       == if n == earlier.size { entry.inspections } else { [] }
-    prove diary.flat_map(one => one.inspections)
-      == earlier.flat_map(one => one.inspections) + entry.inspections
   }
 }

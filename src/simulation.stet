@@ -45,7 +45,6 @@ pub fn play(plan: Plan, defects: Defects, first_day: Date, last_day: Date) -> Hi
   var inspections = List<Inspection>(), date = first_day
   spec var diary = List<Entry>()
   loop {
-    invariant fits(plan, board) and timelines.size == plan.tasks.size
     invariant is_accounted_for(timelines, time.days_between(first_day, date))
     invariant diary.size == time.days_between(first_day, date)
     invariant time.days_between(date, last_day) >= 0

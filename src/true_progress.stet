@@ -75,7 +75,6 @@ proof fn day_keeps_work_grounded(plan: Plan, entry: Entry) {
   require entry.is_lawful(plan), is_grounded(plan, entry.morning)
   claim is_grounded(plan, entry.evening)
 
-  prove is_grounded(plan, entry.afternoon)
   prove every i, task in plan.tasks {
     if entry.evening[i].hours_done > task.safe_hours {
       every below in task.prerequisites { not is_undermined(plan, entry.verdicts, below) }
@@ -129,13 +128,11 @@ proof fn inspections_find_doom(plan: Plan, defects: Defects, entry: Entry, task:
   }
 
   failures_spread(plan, entry.verdicts, task)
+
+  // A failure only shows up a defect that was already there.
   prove if has_failed(entry.verdicts, task) { defects.lurks_in(plan, entry.afternoon, task) }
   prove if not is_undermined(plan, entry.verdicts, task) {
     defects.lurks_in(plan, entry.afternoon, task) == defects.lurks_in(plan, entry.evening, task)
-  }
-
-  prove if is_undermined(plan, entry.verdicts, task) {
-    not defects.lurks_in(plan, entry.evening, task)
   }
 }
 
