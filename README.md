@@ -64,30 +64,49 @@ about 6 seconds and 750 MB, counting Go's copy of the report. A call can't be ca
 `LastDay` no later than you care about.
 
 ## What's proved
-These hold for every portfolio that isn't refused. The first is proved of a whole run, and the
-others of the step that does that job each day.
-- A crew works on at most one task a day, and each task has exactly one entry for each day played.
-- Whatever defects are hidden, the same known state gives the same assignments, and the same state
-  the next morning unless an inspection came out differently.
-- A task is only worked on when its earliest start has come and its prerequisites are finished, by
-  a crew of its trade, and within that day's hours for the site, the crew and outdoor work.
-- The cause given for a waiting day is true. A task waits for busy crews only if every crew of its
-  trade that's on duty is working on a task that ranks higher.
-- A failed inspection leaves alone every task but the faulty one and those built on it. Each of
-  those loses just what it had done of its rework hours.
-- A task's true progress is never ahead of its reported progress.
+These hold of the whole run and its report, for every portfolio that isn't refused.
+- **Crews.** No crew is on two tasks on the same date.
+- **Hidden defects.** Change the seed or the odds of a defect, and every task still does the same
+  thing each day, up to and including the first day on which an inspection comes out differently.
+- **Work.** A task is only worked on when its earliest start has come and its prerequisites have all
+  of their hours, by a crew of its trade, and within that day's hours for the site, the crew and
+  outdoor work. It gains just the hours of its shifts, and is finished just when it has them all.
+- **Waiting.** Each day of each task is in exactly one period, and a waiting period has one cause.
+  `waiting_days` has each of those days once, under that cause.
+- **Causes.** The cause is true. A task waits for rework only if that prerequisite has fewer hours
+  than it once had, and for busy crews only if every crew of its trade that's on duty is working on
+  a task that ranks higher.
+- **Inspections.** A task is inspected just when it's finished and not yet accepted, its delay is
+  over and its site is open. It fails just when it's faulty, which is never at a `defect_chance` of
+  0 and always at 1. A pass accepts it, unless work under it fails on the same evening.
+- **Reopening.** A failed inspection leaves alone every task but the faulty one and those built on
+  it. Each of those loses just what it had done of its rework hours. `reopened` lists exactly the
+  tasks that lost hours, with what they lost, starting with the faulty one. A task that stands on
+  two failures of one evening is listed under just one of them.
+- **Progress.** A project's two curves are the totals of its tasks on each evening. True progress
+  never falls, is never ahead of reported progress, and is never sent back. In a run that
+  completes, every hour beyond it is in fact sent back.
+- **Dates.** Each finish is the first day on which its curve reaches the project's total, and the
+  true one is never the earlier. `accepted` is the day that the project's last task was accepted.
+  Play stops on the first evening that everything stands accepted, or else on `last_day`.
+- **Input.** What's played has the caller's tasks, hours, prerequisites, trades and calendars.
+
+The compiler also checks that a run can't reach a clock, a file or any randomness but the seed.
 
 ## What's only tested
-The proofs start from a checked portfolio, and end at the simulation's own records. The rest is
-tested by examples, and most of it also against a plain model on generated portfolios:
-- Reading the portfolio, looking up its ids and ranking its tasks. That each task ranks after its
-  prerequisites is checked on every call.
-- That the checked portfolio carries no trace of the seed, and that each day's hours of work and
-  rework are added up and carried to the next.
-- Which weekday's hours apply to a date, and whether it's in the hot season.
-- Which crew is picked, which of several true causes is charged, and when an inspection is due.
-- That defects come at the given rate, and that a seed repeats its report.
-- That true progress is exactly the work that's never sent back, and so never falls.
-- The report's dates, names and totals, and the Go package.
+The proofs start from the portfolio once it has been read from JSON, and end at the report before
+it's written as JSON. The rest is tested by examples, and the simulation also against a plain model
+on generated portfolios:
+- Reading and writing JSON, and the Go package.
+- Which portfolios are refused. The proofs would hold even if a good one were.
+- How tasks rank, and that the report has them in the caller's order.
+- Which weekday's hours apply to a date, and whether it's in the hot season. The proofs of the
+  limits take both as given.
+- Which free crew is picked, that it works as long as it may, and how many hours the heat cost it.
+- Which of several true causes is charged.
+- That defects come at the given rate between 0 and 1, and depend only on the seed and the task.
 
-Indexes and sums that aren't proved safe are checked at run time. If one fails, Go gets an error.
+## What's checked at run time
+The proofs cover the calls that return. That each task ranks after its prerequisites is checked on
+every call, and so are the indexes and sums that aren't proved safe. If a check fails, Go gets an
+error.
