@@ -91,5 +91,14 @@ pub proof fn reported_is_within_total(plan: Plan, run: History, project: Int, da
   claim project_total(plan, project, reported_by_task(run.diary[day].evening))
     <= plan.tasks.filter(task => task.project == project).sum(task => task.hours)
 
-  prove fits(plan, run.diary[day].evening)
+  total_is_within(plan, project, reported_by_task(run.diary[day].evening), plan.tasks.size)
+}
+
+proof fn total_is_within(plan: Plan, project: Int, hours: [Int], count: Size) {
+  require count <= hours.size == plan.tasks.size,
+    every i, task in plan.tasks { hours[i] <= task.hours }
+  claim partial_total(plan, project, hours, count)
+    <= plan.tasks[..count].filter(task => task.project == project).sum(task => task.hours)
+
+  if count > 0 { total_is_within(plan, project, hours, count - 1) }
 }
