@@ -1,6 +1,12 @@
 package crewsim
 
-import "testing"
+import (
+	"errors"
+	"math/rand/v2"
+	"reflect"
+	"testing"
+	"unicode/utf8"
+)
 
 func TestTradesInWindows1256AreRefused(t *testing.T) {
 	const carpenter, smith = "\xe4\xcc\xc7\xd1", "\xcd\xcf\xc7\xcf" // نجار and حداد
@@ -9,4 +15,63 @@ func TestTradesInWindows1256AreRefused(t *testing.T) {
 	portfolio.Tasks[0].Trade, portfolio.Tasks[1].Trade = smith, smith
 	_, err := Simulate(portfolio)
 	expectRefusal(t, err, `"crews[0].trade": must be in UTF-8`)
+}
+
+// namesIn finds every id and trade in a portfolio or a report, including fields that are added later.
+func namesIn(value reflect.Value) (names []*string) {
+	switch value.Kind() {
+	case reflect.Pointer:
+		return namesIn(value.Elem())
+	case reflect.Struct:
+		for i := range value.NumField() {
+			names = append(names, namesIn(value.Field(i))...)
+		}
+	case reflect.Slice:
+		for i := range value.Len() {
+			names = append(names, namesIn(value.Index(i))...)
+		}
+	case reflect.String:
+		if name, ok := value.Addr().Interface().(*string); ok && *name != "" {
+			return []*string{name}
+		}
+	}
+	return names
+}
+
+func addToNames(pointer any, suffix string) {
+	for _, name := range namesIn(reflect.ValueOf(pointer)) {
+		*name += suffix
+	}
+}
+
+func TestNamesComeBackUnchangedOrAreRefused(t *testing.T) {
+	pieces := []string{"a", " ", "س", "😀", "\x00", "\n", `"`, `\`, "<", "\u2028", "\ufeff", "\ufffd", `\ufffd`,
+		"\xd8", "\xb3", "\xff", "\xed\xa0\x80"}
+	rng := rand.New(rand.NewPCG(1, 2))
+	for range 500 {
+		suffix := ""
+		for range 1 + rng.IntN(4) {
+			suffix += pieces[rng.IntN(len(pieces))]
+		}
+		portfolio, want := school(), mustSimulate(t, school())
+		addToNames(&portfolio, suffix)
+		addToNames(want, suffix)
+		if utf8.ValidString(suffix) {
+			expectEqual(t, mustSimulate(t, portfolio), want)
+		} else if _, err := Simulate(portfolio); !errors.As(err, new(*InputError)) {
+			t.Fatalf("names that end in %q: got %v, want a refusal", suffix, err)
+		}
+	}
+}
+
+func TestNoNameIsTakenForAnother(t *testing.T) {
+	sample := school()
+	for i, name := range namesIn(reflect.ValueOf(&sample)) {
+		portfolio := school()
+		addToNames(&portfolio, string(utf8.RuneError))
+		*namesIn(reflect.ValueOf(&portfolio))[i] = *name + "\xff"
+		if _, err := Simulate(portfolio); !errors.As(err, new(*InputError)) {
+			t.Errorf("name %d (%s): got %v, want a refusal", i, *name, err)
+		}
+	}
 }
