@@ -47,5 +47,5 @@ SPEC.md is a brief, so these were decided without the owner. Each changes the da
 - If play stops at `last_day`, a project can be accepted and have no true finish, because it stands
   on another project's hidden defect.
 - A portfolio is refused for a repeated or unknown id, a circle of prerequisites, a trade that no
-  crew has, a value out of range or an unknown JSON field. Calendars that never overlap aren't
-  refused: the task waits until `last_day`, and its days say why.
+  crew has, a value out of range, text that isn't UTF-8 or an unknown JSON field. Calendars that
+  never overlap aren't refused: the task waits until `last_day`, and its days say why.

@@ -29,6 +29,9 @@ func (e *InputError) Error() string { return "crewsim: " + e.Message }
 // If the portfolio is at fault, the error is an *InputError.
 // Any number of goroutines may call it at once.
 func Simulate(portfolio Portfolio) (*Report, error) {
+	if err := checkNames(portfolio); err != nil {
+		return nil, err
+	}
 	request, err := json.Marshal(portfolio)
 	if err != nil {
 		return nil, &InputError{err.Error()}
