@@ -8,17 +8,18 @@ import "C"
 
 import (
 	"bytes"
-	_ "embed"
+	"embed"
 	"encoding/json"
 	"fmt"
 	"runtime"
 	"unsafe"
 )
 
-// Go's build cache ignores an archive in LDFLAGS. Embedding it makes Go notice a new build.
+// Go doesn't know that cgo reads lib/. Embedding it makes the build cache notice a new build, and
+// makes `go mod vendor` copy it. The linker leaves the unused copy out of the program.
 //
-//go:embed lib/libcrewsim.a
-var _ string
+//go:embed lib
+var _ embed.FS
 
 // An InputError says what is wrong with a portfolio, in words for whoever supplied it.
 type InputError struct{ Message string }
