@@ -92,3 +92,44 @@ func TestDefectUnderALongChain(t *testing.T) {
 	}
 	expectEqual(t, mustSimulate(t, portfolio).Projects[0].ReportedHours, []int{1, 2, 3, 0})
 }
+
+// backlog makes a year of 10,000 tasks that all want the same trade, and are too long to finish.
+func backlog(crews int) Portfolio {
+	week := Week{8, 8, 8, 8, 8, 8, 8}
+	portfolio := Portfolio{
+		FirstDay: "2027-01-01", LastDay: "2027-12-31",
+		Calendars: []Calendar{{ID: "site", Week: week}, {ID: "crew", Week: week}},
+		Projects:  []Project{{ID: "roads", Calendar: "site"}},
+	}
+	for i := range crews {
+		portfolio.Crews = append(portfolio.Crews, Crew{ID: fmt.Sprint(i), Trade: "paver", Calendar: "crew"})
+	}
+	for i := range 10_000 {
+		portfolio.Tasks = append(portfolio.Tasks, Task{ID: fmt.Sprint(i), Project: "roads", Trade: "paver", Hours: 4000})
+	}
+	return portfolio
+}
+
+// expectCheapWait compares two runs, and tries again, so that a slow or busy machine doesn't matter.
+func expectCheapWait(t *testing.T, cause Cause, arrange func(*Portfolio)) {
+	t.Helper()
+	timeWith := func(crews int) time.Duration {
+		portfolio := backlog(crews)
+		arrange(&portfolio)
+		start := time.Now()
+		tasks := mustSimulate(t, portfolio).Tasks
+		expectEqual(t, tasks[len(tasks)-1].WaitingDays, map[Cause]int{cause: 365})
+		return time.Since(start)
+	}
+	var few, many time.Duration
+	for range 3 {
+		if few, many = timeWith(1), timeWith(500); many < 4*few {
+			return
+		}
+	}
+	t.Errorf("waiting for %s took %s with one crew, but %s with 500", cause, few, many)
+}
+
+func TestBusyCrewsDoNotSlowTheTasksThatWait(t *testing.T) {
+	expectCheapWait(t, CrewsBusy, func(*Portfolio) {})
+}
