@@ -133,3 +133,21 @@ func expectCheapWait(t *testing.T, cause Cause, arrange func(*Portfolio)) {
 func TestBusyCrewsDoNotSlowTheTasksThatWait(t *testing.T) {
 	expectCheapWait(t, CrewsBusy, func(*Portfolio) {})
 }
+
+func TestIdleCrewsDoNotSlowTheTasksThatWait(t *testing.T) {
+	laterTasks := func(change func(*Task)) func(*Portfolio) {
+		return func(p *Portfolio) {
+			for i := 1; i < len(p.Tasks); i++ {
+				change(&p.Tasks[i])
+			}
+		}
+	}
+	expectCheapWait(t, CrewsOff, func(p *Portfolio) { p.Calendars[1].Week = Week{} })
+	expectCheapWait(t, SiteClosed, func(p *Portfolio) { p.Calendars[0].Week = Week{} })
+	expectCheapWait(t, EarliestStart, laterTasks(func(task *Task) { task.EarliestStart = "2028-01-01" }))
+	expectCheapWait(t, Prerequisite, laterTasks(func(task *Task) { task.Prerequisites = []string{"0"} }))
+	expectCheapWait(t, Heat, func(p *Portfolio) {
+		p.HotSeason = &HotSeason{First: MonthDay{time.January, 1}, Last: MonthDay{time.December, 31}}
+		laterTasks(func(task *Task) { task.IsOutdoor = true })(p)
+	})
+}
