@@ -31,6 +31,8 @@ pub type Cause =
   | crews_off
   | crews_busy
 
+fn Cause.is_lack_of_crews(self) -> Bool { self is :crews_off | :crews_busy }
+
 pub fn Day.new(plan: Plan, date: Date) -> Day {
   claim result.date == date and result.is_as_planned(plan)
 
@@ -66,30 +68,47 @@ pub fn assign(plan: Plan, board: [Progress], day: Day) -> List<Activity> {
   }
 
   var activities = List<Activity>(), is_busy = List.filled(plan.crews.size, false)
-  for index in 0..plan.tasks.size {
+
+  // Why each trade has no crew left, once a task has found none. It saves the rest from looking.
+  var shortages = List<Cause?>.filled(plan.trades.size, none)
+  for index, task in plan.tasks {
     invariant activities.size == index and is_busy.size == plan.crews.size
     invariant every crew in 0..is_busy.size {
       is_busy[crew] == is_taken_before(activities, index, crew)
     }
 
-    activity = activity_of(plan, board, day, index, is_busy)
+    invariant shortages.size == plan.trades.size and every trade, shortage in shortages {
+      if shortage is some(cause) { is_shortage(plan, day, is_busy, trade, cause) }
+    }
+
+    activity = activity_of(plan, board, day, index, is_busy, shortages[task.trade])
     if activity is :worked(shift) { is_busy[shift.crew] = true }
+    if activity is :waited(cause) and cause.is_lack_of_crews() { shortages[task.trade] = cause }
     activities.push(activity)
   }
 
   activities
 }
 
-fn activity_of(plan: Plan, board: [Progress], day: Day, index: Size, is_busy: [Bool]) -> Activity {
+fn activity_of(
+  plan: Plan,
+  board: [Progress],
+  day: Day,
+  index: Size,
+  is_busy: [Bool],
+  shortage: Cause?,
+) -> Activity {
   proved require is_morning(plan, board, day),
     index < plan.tasks.size,
     is_busy.size == plan.crews.size
+  proved require if shortage is some(cause) {
+    is_shortage(plan, day, is_busy, plan.tasks[index].trade, cause)
+  }
+
   claim is_justified(plan, board, day, index, result)
   claim if result is :worked(shift) { shift.crew < is_busy.size and not is_busy[shift.crew] }
-  claim if result is :waited(:crews_busy) {
-    every crew in plan.trades[plan.tasks[index].trade] {
-      day.calendar_hours[plan.crews[crew].calendar] == 0 or is_busy[crew]
-    }
+  claim if result is :waited(cause) and cause.is_lack_of_crews() {
+    is_shortage(plan, day, is_busy, plan.tasks[index].trade, cause)
   }
 
   task = plan.tasks[index]
@@ -100,6 +119,7 @@ fn activity_of(plan: Plan, board: [Progress], day: Day, index: Size, is_busy: [B
   }
 
   if obstacle(plan, board, day, task) is some(cause) { return :waited(cause) }
+  if shortage is some(cause) { return :waited(cause) }
 
   hours_left = task.hours - board[index].hours_done
   if best_shift(plan, day, task, hours_left, is_busy) is some(shift) { return :worked(shift) }

@@ -31,6 +31,18 @@ pub spec fn is_taken_before(activities: [Activity], index: Int, crew: Int) -> Bo
   }
 }
 
+// None of the trade's crews is free, and this is why.
+spec fn is_shortage(plan: Plan, day: Day, is_busy: [Bool], trade: Size, cause: Cause) -> Bool {
+  require trade < plan.trades.size, is_busy.size == plan.crews.size
+  require day.calendar_hours.size == plan.calendars.size
+
+  crews = plan.trades[trade]
+  is_any_on_duty = any crew in crews { day.calendar_hours[plan.crews[crew].calendar] > 0 }
+  cause == (if is_any_on_duty { :crews_busy } else { :crews_off }) and every crew in crews {
+    day.calendar_hours[plan.crews[crew].calendar] == 0 or is_busy[crew]
+  }
+}
+
 // The task is marked as finished or accepted, and really has all of its hours.
 pub spec fn is_finished(plan: Plan, board: [Progress], index: Size) -> Bool {
   require index < board.size, index < plan.tasks.size
