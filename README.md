@@ -71,6 +71,8 @@ These hold of the whole run and its report, for every portfolio that isn't refus
 - **Work.** A task is only worked on when its earliest start has come and its prerequisites have all
   of their hours, by a crew of its trade, and within that day's hours for the site, the crew and
   outdoor work. It gains just the hours of its shifts, and is finished just when it has them all.
+- **Shifts.** A crew that's on a task works as long as those limits allow. The hours that it loses
+  to heat are just those that the outdoor limit took off its shift.
 - **Waiting.** Each day of each task is in exactly one period, and a waiting period has one cause.
   `waiting_days` has each of those days once, under that cause.
 - **Causes.** The cause is true. A task waits for rework only if that prerequisite has fewer hours
@@ -102,7 +104,7 @@ on generated portfolios:
 - How tasks rank, and that the report has them in the caller's order.
 - Which weekday's hours apply to a date, and whether it's in the hot season. The proofs of the
   limits take both as given.
-- Which free crew is picked, that it works as long as it may, and how many hours the heat cost it.
+- Which free crew is picked.
 - Which of several true causes is charged.
 - That defects come at the given rate between 0 and 1, and depend only on the seed and the task.
 

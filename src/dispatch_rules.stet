@@ -72,6 +72,29 @@ pub spec fn may_work(plan: Plan, board: [Progress], day: Day, index: Size, shift
     and (if task.is_outdoor { shift.hours <= day.outdoor_hours })
 }
 
+// The crew only stops when the task, the site's day or its own day is over, or else at the outdoor
+// limit. Then the rest of that time is charged to the heat, and nothing else ever is.
+pub spec fn is_full_shift(
+  plan: Plan,
+  board: [Progress],
+  day: Day,
+  index: Size,
+  shift: Shift,
+) -> Bool {
+  require is_morning(plan, board, day), index < plan.tasks.size, shift.crew < plan.crews.size
+
+  task = plan.tasks[index]
+  limits = [
+    task.hours - board[index].hours_done,
+    day.calendar_hours[plan.projects[task.project].calendar],
+    day.calendar_hours[plan.crews[shift.crew].calendar],
+  ]
+  without_heat = shift.hours + shift.hours_lost_to_heat
+  limits.has(without_heat)
+    and (every limit in limits { without_heat <= limit })
+    and (shift.hours_lost_to_heat == 0 or (task.is_outdoor and shift.hours == day.outdoor_hours))
+}
+
 // What the cause says is so. For :crews_busy, `assign` also claims where the crews are.
 pub spec fn is_true_cause(
   plan: Plan,
@@ -109,7 +132,8 @@ pub spec fn is_justified(
   require is_morning(plan, board, day), index < plan.tasks.size
 
   match activity {
-    :worked(shift) => may_work(plan, board, day, index, shift)
+    :worked(shift) =>
+      may_work(plan, board, day, index, shift) and is_full_shift(plan, board, day, index, shift)
     :waited(cause) =>
       not board[index].is_accepted() and is_true_cause(plan, board, day, index, cause)
     :done => board[index].is_accepted() and is_finished(plan, board, index)
