@@ -77,7 +77,7 @@ These hold of the whole run and its report, for every portfolio that isn't refus
   `waiting_days` has each of those days once, under that cause.
 - **Causes.** The cause is true. A task waits for rework only if that prerequisite has fewer hours
   than it once had, and for busy crews only if every crew of its trade that's on duty is working on
-  a task that ranks higher.
+  a task that ranks higher. Of several true causes, it's the first in go/report.go's list.
 - **Inspections.** A task is inspected just when it's finished and not yet accepted, its delay is
   over and its site is open. It fails just when it's faulty, which is never at a `defect_chance` of
   0 and always at 1. A pass accepts it, unless work under it fails on the same evening.
@@ -105,7 +105,7 @@ on generated portfolios:
 - Which weekday's hours apply to a date, and whether it's in the hot season. The proofs of the
   limits take both as given.
 - Which free crew is picked.
-- Which of several true causes is charged.
+- Which prerequisite is named as the blocker, if several could be.
 - That defects come at the given rate between 0 and 1, and depend only on the seed and the task.
 
 ## What's checked at run time

@@ -122,6 +122,35 @@ pub spec fn is_true_cause(
   }
 }
 
+// No cause that's listed before this one is true. So a day is never blamed on the crews or the heat
+// if the task couldn't have gone on anyway.
+pub spec fn is_first_cause(
+  plan: Plan,
+  board: [Progress],
+  day: Day,
+  index: Size,
+  cause: Cause,
+) -> Bool {
+  require is_morning(plan, board, day), index < plan.tasks.size
+
+  every other: Cause {
+    if precedence(other) < precedence(cause) { not is_true_cause(plan, board, day, index, other) }
+  }
+}
+
+pub spec fn precedence(cause: Cause) -> Int {
+  match cause {
+    :inspection => 1
+    :earliest_start => 2
+    :rework(_) => 3
+    :prerequisite(_) => 4
+    :site_closed => 5
+    :heat => 6
+    :crews_off => 7
+    :crews_busy => 8
+  }
+}
+
 pub spec fn is_justified(
   plan: Plan,
   board: [Progress],
@@ -134,8 +163,9 @@ pub spec fn is_justified(
   match activity {
     :worked(shift) =>
       may_work(plan, board, day, index, shift) and is_full_shift(plan, board, day, index, shift)
-    :waited(cause) =>
-      not board[index].is_accepted() and is_true_cause(plan, board, day, index, cause)
+    :waited(cause) => not board[index].is_accepted()
+      and is_true_cause(plan, board, day, index, cause)
+      and is_first_cause(plan, board, day, index, cause)
     :done => board[index].is_accepted() and is_finished(plan, board, index)
   }
 }
