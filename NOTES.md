@@ -1,21 +1,38 @@
 # Notes
 
 ## Open questions about the spec
-SPEC.md is a brief, so these were decided without the owner. Each changes the dates that come out.
+SPEC.md is a brief, so these were decided without the owner. Most change what the report says.
 
 1. **When is work inspected?** Each task is inspected on its own, a given number of days after it's
    finished. The tasks after it don't wait for the result, which is how work gets built on a defect.
    There are no hold points, inspectors are never scarce, and they miss nothing.
 2. **What is "built on" a task?** Every task that has it as a prerequisite, directly or through
    others, in any project. There's no prerequisite that only sets an order.
-3. **How much is redone?** All of a reopened task, unless its `rework_hours` says less.
+3. **How much is redone?** All of a reopened task, unless its `rework_hours` says less. Those are its
+   last hours, so a 100-hour wall with 10 of them loses nothing if its slab fails at hour 88.
 4. **Why do reported and true progress differ?** Only because of hidden defects. Contractors report
    every hour that they worked and that hasn't been sent back, and never invent any.
 5. **What is the summer limit?** A cap on a day's outdoor hours. It defaults to 5 hours from 15 June
    to 15 September, which is an 8-hour day less the three hours of the midday ban. The office should
-   confirm that, or supply its own.
+   confirm that, or supply its own. The cap is the same for all, so a 12-hour day loses 7 hours, and
+   a night crew isn't exempt.
 6. **Is a finished task waiting until it's inspected?** Yes, and those days have their own cause, so
    a dashboard can leave them out.
+7. **Should a run have a limit on its size?** It has none. If work can never finish, as when a crew's
+   and a site's calendars never overlap, a `last_day` of 9999-12-31 costs about 160 MB for each stuck
+   task, which can exhaust the service's memory. A cap would also refuse some honest long runs.
+8. **Can work that passed be faulty when it's rebuilt?** Yes, at the same odds. So with one seed, an
+   extra crew can bring an extra inspection, an extra failure and a later finish. Drawing again only
+   after a failure would make what-ifs match, but rebuilt work that had passed would never fail.
+9. **Which crew goes outdoors in the heat?** The first listed, of those that reach the cap, and
+   `hours_lost_to_heat` is what that crew lost. With a 5-hour and an 8-hour crew, a 40-hour roof takes
+   three more days in July, and loses 0 hours or 21, depending on which is listed first. The loss could
+   be measured against the best free crew instead, and the shorter crew could always be the one sent.
+10. **Who is charged for work that stood on two failures of one evening?** The one that's inspected
+    first, which is the later work. So adding up `reopened` understates what a bad foundation cost.
+    Listing it under both would count the hours twice.
+11. **Could Hijri dates reach the library?** Every date is read as Gregorian, so an `earliest_start`
+    or a holiday in 1448 is long past, and has no effect. Such early years could be refused.
 
 ## Rules that must always hold
 1. A crew works on at most one task a day.
@@ -39,9 +56,10 @@ SPEC.md is a brief, so these were decided without the owner. Each changes the da
 - A reopened task needs a new inspection, even if it had passed. A task that hasn't reached its last
   `rework_hours` loses nothing and isn't listed as reopened, but it still waits for the repair.
 - Whether a task fails its nth inspection depends only on the seed, its id and its `defect_chance`.
-  So adding a crew keeps the same defects, and renaming a task changes its own.
+  Renaming a task changes its draws. Adding a crew doesn't, but can change how many it makes.
 - `rework` is charged only to a task whose own prerequisite is making up lost hours. A task further
-  along is charged to `prerequisite`, and its `blocker` leads back to the rework.
+  along is charged to `prerequisite`. The `blocker` is the first listed prerequisite that fits the
+  cause, so it may not lead back to the rework.
 - A day that the heat only shortens isn't a waiting day. Its hours go in `hours_lost_to_heat`.
 - Play stops once every task is accepted. A project with no tasks is finished on the first day.
 - If play stops at `last_day`, a project can be accepted and have no true finish, because it stands

@@ -58,10 +58,16 @@ the walls waited map[prerequisite:16 rework:22 site_closed:12]
 and the causes of waiting. `SimulateJSON` takes and returns the same things as JSON.
 [NOTES.md](NOTES.md) has the rules of the simulation, and the questions that the brief left open.
 
-One seed is one possible future. For a date to plan by, run many, as the sample caller does.
-Goroutines may call at once. Time grows with tasks times days: 20,000 tasks over seven years take
-about 6 seconds and 750 MB, counting Go's copy of the report. A call can't be canceled, so set
-`LastDay` no later than you care about.
+One seed is one possible future. For a date to plan by, or to see what another crew would gain, run
+many, as the sample caller does. Goroutines may call at once.
+
+Time and memory grow with tasks times days. 20,000 tasks over seven years take about 6 seconds and
+750 MB, or over 2.5 GB if most of them queue for a crew all that time. Time also grows with the
+square of a trade's crews (24 seconds with 2,000), and with tasks times failed inspections (30
+seconds for 80,000 tasks at a `DefectChance` of 0.3).
+
+**Set `LastDay` no later than you care about.** A call can't be canceled and has no limit on memory,
+so work that can never finish, played to the year 9999, can take your service down.
 
 ## What's proved
 These hold of the whole run and its report, for every portfolio that isn't refused.

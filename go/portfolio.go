@@ -2,7 +2,8 @@ package crewsim
 
 import "time"
 
-// A Date is written as "2027-03-01", so dates sort as strings do. The empty Date means none.
+// A Date is Gregorian, and is written as "2027-03-01", so dates sort as strings do.
+// The empty Date means none.
 type Date string
 
 // DateOf returns the date of t in t's own time zone.

@@ -12,7 +12,7 @@ import ./portfolio { Chance, Portfolio }
 pub type Defects { lotteries: List<Lottery> }
 
 // The key comes from the seed and the task's id alone. So if the office adds a crew or moves a
-// task to see what would happen, the same defects are still there to be found.
+// task to see what would happen, each task's nth inspection still comes out the same.
 data Lottery { key: u64, chance: Chance }
 
 pub spec fn Defects.covers(self, plan: Plan) -> Bool { @lotteries.size == plan.tasks.size }
