@@ -21,6 +21,8 @@ pub fn verdicts(plan: Plan, board: [Progress], day: Day, defects: Defects) -> Li
   for task, progress in board {
     // The prover can find these by itself, but only by a long search.
     invariant is_agenda(board, found) and every verdict in found { verdict.task < task }
+
+    // So far, just the tasks that are due have a verdict.
     invariant every i in 0..task { is_inspected(found, i) == falls_due(plan, board[i], day, i) }
     invariant every verdict in found { verdict.is_right(plan, board, defects) }
 
