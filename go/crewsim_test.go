@@ -1,6 +1,7 @@
 package crewsim
 
 import (
+	"encoding/json"
 	"errors"
 	"math"
 	"reflect"
@@ -119,11 +120,27 @@ func TestBadPortfolioIsRefused(t *testing.T) {
 	}
 }
 
+func TestFarOffLastDayIsRefused(t *testing.T) {
+	portfolio := school()
+	portfolio.LastDay = "9999-12-31"
+	expectBothRefuse(t, portfolio, `last_day is 9999-12-31, but can be at most 11,000 days after first_day`)
+}
+
 func TestBadJSONIsRefused(t *testing.T) {
 	_, err := SimulateJSON(nil)
 	expectRefusal(t, err, `must be JSON, but is empty`)
 	_, err = SimulateJSON([]byte(`{"first_day":"2027-01-01","last_day":"2027-01-01","task":[]}`))
 	expectRefusal(t, err, `line 1: task isn't allowed here. Did you mean tasks?`)
+}
+
+func expectBothRefuse(t *testing.T, portfolio Portfolio, message string) {
+	t.Helper()
+	_, err := Simulate(portfolio)
+	expectRefusal(t, err, message)
+	request, err := json.Marshal(portfolio)
+	expectEqual(t, err, nil)
+	_, err = SimulateJSON(request)
+	expectRefusal(t, err, message)
 }
 
 func expectRefusal(t *testing.T, err error, message string) {

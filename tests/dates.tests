@@ -1,0 +1,40 @@
+// Checks which dates a portfolio may have, and what its refusal says.
+
+import /crewsim { simulate }
+import /src/calendar { Calendar, Week }
+import /src/portfolio { Portfolio }
+import /src/samples { date, portfolio_of, task }
+
+// Three days of work for one crew, from a Sunday.
+fn two_tasks() -> Portfolio {
+  Portfolio {
+    ..portfolio_of([task("a", 16), task("b", 8, ["a"])]),
+    first_day: date("2027-06-06"),
+    last_day: date("2028-12-31"),
+  }
+}
+
+fn refusal(input: Portfolio) -> Text? {
+  _ = simulate(input) catch problem { return "{problem}" }
+  none
+}
+
+test "a last day may be 11,000 days after the first" {
+  played = simulate(Portfolio { ..two_tasks(), last_day: date("2057-07-18") })
+  expect played.is_complete and played.last_day == date("2027-06-08")
+}
+
+test "a later last day is refused, even if the work would finish early" {
+  last_day = date(each("2057-07-19", "9999-12-31"))
+  expect refusal(Portfolio { ..two_tasks(), last_day })
+    == "last_day is {last_day}, but can be at most 11,000 days after first_day"
+}
+
+test "work that can never finish waits until the furthest last day, and says why" {
+  var input = Portfolio { ..two_tasks(), last_day: date("2057-07-18") }
+  input.calendars.push(Calendar { id: "fridays", week: Week { friday: 8 } })
+  input.crews[0].calendar = "fridays"
+  played = simulate(input)
+  expect not played.is_complete and played.last_day == input.last_day
+  expect played.tasks[0].waiting_days == Map.of_pairs([("crews_off", 7859), ("site_closed", 3142)])
+}
