@@ -1,6 +1,7 @@
 // Plays a portfolio of construction projects forward day by day.
 
 import json
+import time
 import ./src/defects { Defects }
 import ./src/plan { Plan }
 import ./src/portfolio { Portfolio, Problem }
@@ -18,6 +19,12 @@ pub fn simulate(input: Portfolio) -> Report fails Problem uses nothing {
       )
   }
 
+  // A run that could take more than 11,001 days is never begun.
+  claim before simulation.play(_, _, first_day, last_day) {
+    time.days_between(first_day, last_day) + 1 <= 11_001
+  }
+
+  claim if succeeds { time.days_between(result.first_day, result.last_day) + 1 <= 11_001 }
   claim if succeeds { result.has_no_double_booking() }
   claim if succeeds {
     every project in result.projects { project.is_cautious() }

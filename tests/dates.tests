@@ -1,5 +1,6 @@
 // Checks which dates a portfolio may have, and what its refusal says.
 
+import time { Date }
 import /crewsim { simulate }
 import /src/calendar { Calendar, Week }
 import /src/portfolio { Portfolio }
@@ -13,6 +14,8 @@ fn two_tasks() -> Portfolio {
     last_day: date("2028-12-31"),
   }
 }
+
+fn later(day: Date, days: Int) -> Date { day.plus_days(days) else panic("it's before 10000") }
 
 fn refusal(input: Portfolio) -> Text? {
   _ = simulate(input) catch problem { return "{problem}" }
@@ -37,4 +40,15 @@ test "work that can never finish waits until the furthest last day, and says why
   played = simulate(input)
   expect not played.is_complete and played.last_day == input.last_day
   expect played.tasks[0].waiting_days == Map.of_pairs([("crews_off", 7859), ("site_closed", 3142)])
+}
+
+test "from any first day, a run is played just when it ends within 11,000 days" (
+  start: u16,
+  length: u16,
+) {
+  first_day = later(date("2027-06-06"), start)
+  for days in [Int(length), 11_000, 11_001] {
+    input = Portfolio { ..two_tasks(), first_day, last_day: later(first_day, days) }
+    expect (refusal(input) is none) == (days <= 11_000)
+  }
 }
