@@ -18,9 +18,6 @@ SPEC.md is a brief, so these were decided without the owner. Most change what th
    a night crew isn't exempt.
 6. **Is a finished task waiting until it's inspected?** Yes, and those days have their own cause, so
    a dashboard can leave them out.
-7. **Should a run have a limit on its size?** It has none. If work can never finish, as when a crew's
-   and a site's calendars never overlap, a `last_day` of 9999-12-31 costs about 160 MB for each stuck
-   task, which can exhaust the service's memory. A cap would also refuse some honest long runs.
 8. **Can work that passed be faulty when it's rebuilt?** Yes, at the same odds. So with one seed, an
    extra crew can bring an extra inspection, an extra failure and a later finish. Drawing again only
    after a failure would make what-ifs match, but rebuilt work that had passed would never fail.
@@ -43,6 +40,7 @@ SPEC.md is a brief, so these were decided without the owner. Most change what th
    task whose prerequisites aren't finished.
 6. True progress is never ahead of reported progress, and is never taken back.
 7. The same portfolio and seed always give the same report.
+8. No run plays more than 11,001 days.
 
 ## Other rules
 - Tasks pick crews in a fixed order: by project priority, then by the longest chain of hours that

@@ -66,8 +66,18 @@ Time and memory grow with tasks times days. 20,000 tasks over seven years take a
 square of a trade's crews (24 seconds with 2,000), and with tasks times failed inspections (30
 seconds for 80,000 tasks at a `DefectChance` of 0.3).
 
-**Set `LastDay` no later than you care about.** A call can't be canceled and has no limit on memory,
-so work that can never finish, played to the year 9999, can take your service down.
+**`LastDay` can be at most 11,000 days after `FirstDay`,** which is a little over 30 years. A later
+one is refused, even if the work would finish early. Work that can never finish still waits until
+`LastDay`. Over the longest run, each stuck task adds this much to the Go process's peak memory:
+
+| The task | Memory |
+|-|-|
+| Has a site that's open Sunday to Thursday, and a crew that works only on Fridays | 1.5 MB |
+| Waits for a different cause each day than the day before | 5.5 MB |
+| Is rebuilt and fails its inspection every second day | 11 MB |
+
+There's no limit on the number of tasks, and a call can't be canceled. So 1,000 tasks of the first
+kind still take 1.4 GB and 9 seconds: set `LastDay` no later than you care about.
 
 ## What's proved
 These hold of the whole run and its report, for every portfolio that isn't refused.
@@ -97,6 +107,7 @@ These hold of the whole run and its report, for every portfolio that isn't refus
 - **Dates.** Each finish is the first day on which its curve reaches the project's total, and the
   true one is never the earlier. `accepted` is the day that the project's last task was accepted.
   Play stops on the first evening that everything stands accepted, or else on `last_day`.
+- **Limits.** No run is begun that could play more than 11,001 days.
 - **Input.** What's played has the caller's tasks, hours, prerequisites, trades and calendars.
 
 The compiler also checks that a run can't reach a clock, a file or any randomness but the seed.

@@ -24,7 +24,10 @@ pub fn simulate(input: Portfolio) -> Report fails Problem uses nothing {
     time.days_between(first_day, last_day) + 1 <= 11_001
   }
 
-  claim if succeeds { time.days_between(result.first_day, result.last_day) + 1 <= 11_001 }
+  claim if succeeds {
+    time.days_between(result.first_day, result.last_day) + 1 <= 11_001
+  }
+
   claim if succeeds { result.has_no_double_booking() }
   claim if succeeds {
     every project in result.projects { project.is_cautious() }

@@ -9,7 +9,7 @@ import (
 
 // ministry makes projects of 100 tasks each, with one crew of each of 10 trades for every 5 projects.
 func ministry(projects int, seed uint64) Portfolio {
-	portfolio := Portfolio{Seed: seed, FirstDay: "2027-01-03", LastDay: "2066-12-31", Calendars: school().Calendars}
+	portfolio := Portfolio{Seed: seed, FirstDay: "2027-01-03", LastDay: "2056-12-31", Calendars: school().Calendars}
 	for i := range max(10, 2*projects) {
 		portfolio.Crews = append(portfolio.Crews, Crew{ID: fmt.Sprint(i), Trade: fmt.Sprint(i % 10), Calendar: "standard"})
 	}
@@ -73,6 +73,20 @@ func TestTwentyThousandTasks(t *testing.T) {
 	if hours != 0 {
 		t.Errorf("%d hours were worked that were neither planned nor sent back", hours)
 	}
+}
+
+func TestStuckTasksWaitThroughTheLongestRun(t *testing.T) {
+	portfolio := school()
+	portfolio.FirstDay, portfolio.LastDay = "2027-06-06", "2057-07-18"
+	portfolio.Calendars = append(portfolio.Calendars, Calendar{ID: "fridays", Week: Week{Friday: 8}})
+	portfolio.Crews[0].Calendar = "fridays"
+	portfolio.Tasks = nil
+	for i := range 100 {
+		portfolio.Tasks = append(portfolio.Tasks, Task{ID: fmt.Sprint(i), Project: "school", Trade: "mason", Hours: 8})
+	}
+	report := mustSimulate(t, portfolio)
+	expectEqual(t, report.LastDay, portfolio.LastDay)
+	expectEqual(t, report.Tasks[99].WaitingDays, map[Cause]int{CrewsOff: 7859, SiteClosed: 3142})
 }
 
 // Nothing may recurse along prerequisites, since a call from Go has a small stack.

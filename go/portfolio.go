@@ -17,7 +17,7 @@ type Portfolio struct {
 	// Seed decides which work is faulty.
 	Seed     uint64 `json:"seed"`
 	FirstDay Date   `json:"first_day"`
-	// Play stops after LastDay, even if work is left.
+	// Play stops after LastDay, even if work is left. It can be at most 11,000 days after FirstDay.
 	LastDay Date `json:"last_day"`
 	// If HotSeason is nil, outdoor work is capped at 5 hours from 15 June to 15 September.
 	HotSeason *HotSeason `json:"hot_season,omitempty"`

@@ -9,6 +9,9 @@ pub type Hours = Int where it >= 1
 pub type Days = Int where it >= 0
 pub type Chance = F64 where 0.0 <= it <= 1.0
 
+// A little over 30 years. Work that can never finish takes memory for every day up to last_day.
+const max_days_after_first = 11_000
+
 pub data Portfolio is Json {
   // Decides which work is faulty.
   seed: u64 = 0,
@@ -51,6 +54,14 @@ pub data Task is Json {
   rework_hours: Hours? = none,
 } where (rework_hours else hours) <= hours, "has more rework_hours than hours"
 
+pub fn Portfolio.check_dates(self) {
+  claim succeeds == (time.days_between(@first_day, @last_day) <= 11_000)
+
+  if time.days_between(@first_day, @last_day) > max_days_after_first {
+    fail Problem.too_long(@last_day)
+  }
+}
+
 // The secrets are the seed and each task's odds of a defect.
 pub spec fn Portfolio.differs_only_in_secrets_from(self, other: Portfolio) -> Bool {
   identical(other, Portfolio { ..self, seed: other.seed, tasks: other.tasks })
@@ -75,6 +86,7 @@ pub type Problem =
   | no_crew(trade: Text, task: Text)
   | cycle(tasks: List<Text>)
   | too_many_hours
+  | too_long(last_day: Date)
 
 Problem is Shown {
   fn text(self) -> Text {
@@ -85,6 +97,8 @@ Problem is Shown {
       :no_crew(trade, task) => "task \"{task}\" needs the trade \"{trade}\", which no crew has"
       :cycle(tasks) => "these tasks need each other in a circle: {tasks.join(", ")}"
       :too_many_hours => "the tasks' hours add up to more than a 64-bit number holds"
+      :too_long(last_day) => "last_day is {last_day}, but can be at most "
+        + "{max_days_after_first.with_commas()} days after first_day"
     }
   }
 }
