@@ -126,6 +126,26 @@ func TestFarOffLastDayIsRefused(t *testing.T) {
 	expectBothRefuse(t, portfolio, `last_day is 9999-12-31, but can be at most 11,000 days after first_day`)
 }
 
+// A Hijri date at the end of a range also puts it out of order, which isn't the fault to report.
+func TestHijriDateIsRefused(t *testing.T) {
+	closed := func(first, last Date) func(*Portfolio) {
+		return func(p *Portfolio) {
+			p.Calendars[0].Limits = []Limit{{First: "2027-05-15", Last: "2027-05-18"}, {First: first, Last: last}}
+		}
+	}
+	for fault, spoil := range map[string]func(*Portfolio){
+		`first_day is 1449-01-01`:                              func(p *Portfolio) { p.FirstDay = "1449-01-01" },
+		`last_day is 1450-01-01`:                               func(p *Portfolio) { p.LastDay = "1450-01-01" },
+		`earliest_start of task "walls" is 1449-02-01`:         func(p *Portfolio) { p.Tasks[1].EarliestStart = "1449-02-01" },
+		`limits[1].first of calendar "standard" is 1449-01-01`: closed("1449-01-01", "1449-01-05"),
+		`limits[1].last of calendar "standard" is 1449-01-05`:  closed("2027-06-06", "1449-01-05"),
+	} {
+		portfolio := school()
+		spoil(&portfolio)
+		expectBothRefuse(t, portfolio, fault+", but dates must be Gregorian, from 1900-01-01 on")
+	}
+}
+
 func TestBadJSONIsRefused(t *testing.T) {
 	_, err := SimulateJSON(nil)
 	expectRefusal(t, err, `must be JSON, but is empty`)

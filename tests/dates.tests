@@ -2,7 +2,7 @@
 
 import time { Date }
 import /crewsim { simulate }
-import /src/calendar { Calendar, Week }
+import /src/calendar { Calendar, Limit, Week }
 import /src/portfolio { Portfolio }
 import /src/samples { date, portfolio_of, task }
 
@@ -51,4 +51,41 @@ test "from any first day, a run is played just when it ends within 11,000 days" 
     input = Portfolio { ..two_tasks(), first_day, last_day: later(first_day, days) }
     expect (refusal(input) is none) == (days <= 11_000)
   }
+}
+
+const must_be_gregorian = "but dates must be Gregorian, from 1900-01-01 on"
+
+test "a Hijri earliest start is refused" {
+  var input = two_tasks()
+  input.tasks[0].earliest_start = date("1449-02-01")
+  expect refusal(input) == "earliest_start of task \"a\" is 1449-02-01, {must_be_gregorian}"
+}
+
+test "a Hijri date is reported before a run that's too long" {
+  expect refusal(Portfolio { ..two_tasks(), first_day: date("1449-01-01") })
+    == "first_day is 1449-01-01, {must_be_gregorian}"
+
+  var input = Portfolio { ..two_tasks(), last_day: date("9999-12-31") }
+  input.tasks[1].earliest_start = date("1449-02-01")
+  expect refusal(input) == "earliest_start of task \"b\" is 1449-02-01, {must_be_gregorian}"
+}
+
+fn closed_between(first: Str, last: Str) -> Portfolio {
+  var input = two_tasks()
+  input.calendars[0].limits = [Limit { first: date(first), last: date(last), max_hours: 0 }]
+  input
+}
+
+test "a calendar's limit may begin in 1900, and no earlier" {
+  expect refusal(closed_between("1899-12-31", "2027-06-10"))
+    == "limits[0].first of calendar \"standard\" is 1899-12-31, {must_be_gregorian}"
+  played = simulate(closed_between("1900-01-01", "2027-06-10"))
+  expect played.is_complete and played.last_day == date("2027-06-15")
+}
+
+test "an earliest start or a limit may be as late as 9999-12-31" {
+  var input = closed_between("2028-01-01", "9999-12-31")
+  input.tasks[1].earliest_start = date("9999-12-31")
+  played = simulate(input)
+  expect not played.is_complete and played.last_day == date("2028-12-31")
 }
