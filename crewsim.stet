@@ -28,6 +28,11 @@ pub fn simulate(input: Portfolio) -> Report fails Problem uses nothing {
     time.days_between(result.first_day, result.last_day) + 1 <= 11_001
   }
 
+  // Nor is one that has a date before 1900 anywhere in it.
+  claim before simulation.play(planned, _, first_day, last_day) {
+    first_day.year >= 1900 and last_day.year >= 1900 and planned.has_no_date_before(1900)
+  }
+
   claim if succeeds { result.has_no_double_booking() }
   claim if succeeds {
     every project in result.projects { project.is_cautious() }

@@ -56,6 +56,15 @@ pub spec fn Plan.names_crews_apart(self) -> Bool {
   }
 }
 
+pub spec fn Plan.has_no_date_before(self, year: Int) -> Bool {
+  (every task in @tasks {
+    if task.earliest_start is some(start) { start.year >= year }
+  })
+    and every calendar in @calendars {
+      every limit in calendar.limits { limit.first.year >= year and limit.last.year >= year }
+    }
+}
+
 // Each trade has an index of its own, and the list there has just the crews of that trade.
 spec fn are_grouped(
   crews: [portfolio.Crew],

@@ -1,10 +1,12 @@
 // Checks which dates a portfolio may have, and what its refusal says.
 
+import json
 import time { Date }
-import /crewsim { simulate }
+import /crewsim { simulate, simulate_json }
 import /src/calendar { Calendar, Limit, Week }
 import /src/portfolio { Portfolio }
 import /src/samples { date, portfolio_of, task }
+import ./generator { random_portfolio }
 
 // Three days of work for one crew, from a Sunday.
 fn two_tasks() -> Portfolio {
@@ -88,4 +90,23 @@ test "an earliest start or a limit may be as late as 9999-12-31" {
   input.tasks[1].earliest_start = date("9999-12-31")
   played = simulate(input)
   expect not played.is_complete and played.last_day == date("2028-12-31")
+}
+
+fn json_refusal(request: Str) -> Text? {
+  _ = simulate_json(request) catch refused { return refused.message }
+  none
+}
+
+// This finds the dates in the JSON, so it will also try any that a portfolio gains later.
+test "any date of a portfolio is refused by name if it's before 1900" (seed: u64, back: u16) {
+  early = later(date("1899-12-31"), -10 * Int(back))
+  parts: List<Text> = json.encode(random_portfolio(seed)).split('"').map(part => Text(part))
+  for at, part in parts {
+    if Date.parse(part) is none { continue }
+    var spoiled = copy parts
+    spoiled[at] = "{early}"
+    message = json_refusal(spoiled.join("\"")) else "played"
+    field = parts[at - 2]
+    expect message.contains(field) and message.ends_with(" is {early}, {must_be_gregorian}")
+  }
 }
