@@ -28,8 +28,6 @@ SPEC.md is a brief, so these were decided without the owner. Most change what th
 10. **Who is charged for work that stood on two failures of one evening?** The one that's inspected
     first, which is the later work. So adding up `reopened` understates what a bad foundation cost.
     Listing it under both would count the hours twice.
-11. **Could Hijri dates reach the library?** Every date is read as Gregorian, so an `earliest_start`
-    or a holiday in 1448 is long past, and has no effect. Such early years could be refused.
 
 ## Rules that must always hold
 1. A crew works on at most one task a day.
@@ -40,7 +38,7 @@ SPEC.md is a brief, so these were decided without the owner. Most change what th
    task whose prerequisites aren't finished.
 6. True progress is never ahead of reported progress, and is never taken back.
 7. The same portfolio and seed always give the same report.
-8. No run plays more than 11,001 days.
+8. No run plays more than 11,001 days, and none is played with a date before 1900.
 
 ## Other rules
 - Tasks pick crews in a fixed order: by project priority, then by the longest chain of hours that
@@ -65,3 +63,5 @@ SPEC.md is a brief, so these were decided without the owner. Most change what th
 - A portfolio is refused for a repeated or unknown id, a circle of prerequisites, a trade that no
   crew has, a value out of range, text that isn't UTF-8 or an unknown JSON field. Calendars that
   never overlap aren't refused: the task waits until `last_day`, and its days say why.
+- A date before 1900 is reported ahead of a run that's too long, or a range that ends before it
+  begins. A Hijri date that no Gregorian year has, such as 1449-02-30, is refused as not being a date.

@@ -66,6 +66,10 @@ Time and memory grow with tasks times days. 20,000 tasks over seven years take a
 square of a trade's crews (24 seconds with 2,000), and with tasks times failed inspections (30
 seconds for 80,000 tasks at a `DefectChance` of 0.3).
 
+**Dates must be Gregorian, from 1900-01-01 on.** An earlier one, such as a Hijri date, is refused
+wherever it is, and never converted. An `EarliestStart` or a calendar's limit may lie outside the
+days that are played, as late as 9999-12-31.
+
 **`LastDay` can be at most 11,000 days after `FirstDay`,** which is a little over 30 years. A later
 one is refused, even if the work would finish early. Work that can never finish still waits until
 `LastDay`. Over the longest run, each stuck task adds this much to the Go process's peak memory:
@@ -107,7 +111,8 @@ These hold of the whole run and its report, for every portfolio that isn't refus
 - **Dates.** Each finish is the first day on which its curve reaches the project's total, and the
   true one is never the earlier. `accepted` is the day that the project's last task was accepted.
   Play stops on the first evening that everything stands accepted, or else on `last_day`.
-- **Limits.** No run is begun that could play more than 11,001 days.
+- **Limits.** No run is begun that could play more than 11,001 days, or that has a date before
+  1900. The check of dates refuses just those, and ranges that end before they begin.
 - **Input.** What's played has the caller's tasks, hours, prerequisites, trades and calendars.
 
 The compiler also checks that a run can't reach a clock, a file or any randomness but the seed.
@@ -117,7 +122,8 @@ The proofs start from the portfolio once it has been read from JSON, and end at 
 it's written as JSON. The rest is tested by examples, and the simulation also against a plain model
 on generated portfolios:
 - Reading and writing JSON, and the Go package.
-- Which portfolios are refused. The proofs would hold even if a good one were.
+- Which portfolios are refused for anything but their dates, and what a refusal says. The proofs
+  would hold even if a good one were refused.
 - How tasks rank, and that the report has them in the caller's order.
 - Which weekday's hours apply to a date, and whether it's in the hot season. The proofs of the
   limits take both as given.

@@ -3,7 +3,7 @@ package crewsim
 import "time"
 
 // A Date is Gregorian, and is written as "2027-03-01", so dates sort as strings do.
-// The empty Date means none.
+// One before 1900-01-01 is refused, since it's likely to be Hijri. The empty Date means none.
 type Date string
 
 // DateOf returns the date of t in t's own time zone.

@@ -21,7 +21,6 @@ pub data Week is Json {
 
 // Shorter days from `first` to `last`, including both: 6 hours in Ramadan, say, or 0 over Eid.
 pub data Limit is Json { first: Date, last: Date, max_hours: DayHours }
-  where first <= last, "ends before it begins"
 
 // 2000 was a leap year, so 29 February is allowed.
 pub data MonthDay is Json { month: time.Month, day: time.Day }

@@ -48,7 +48,7 @@ pub data Task {
 
 pub fn Plan.new(input: Portfolio) -> Plan {
   claim if succeeds { result.stands_for(input) and result.names_crews_apart() }
-  claim if succeeds { time.days_between(input.first_day, input.last_day) <= 11_000 }
+  claim if succeeds { input.has_playable_dates() }
 
   input.check_dates()
   checked(input.without_secrets())

@@ -1,5 +1,7 @@
 // What the caller supplies. Its parts name each other by id.
 
+part portfolio_rules
+
 import json { Json }
 import time { Date }
 import ./calendar { Calendar, HotSeason, midday_ban }
@@ -8,6 +10,9 @@ pub type Id = Text where not it.is_empty(), "can't be empty"
 pub type Hours = Int where it >= 1
 pub type Days = Int where it >= 0
 pub type Chance = F64 where 0.0 <= it <= 1.0
+
+// A date before this year is taken for a Hijri one, which would have no effect if it were played.
+const first_year = 1900
 
 // A little over 30 years. Work that can never finish takes memory for every day up to last_day.
 const max_days_after_first = 11_000
@@ -24,7 +29,7 @@ pub data Portfolio is Json {
   crews: List<Crew> = [],
   projects: List<Project> = [],
   tasks: List<Task> = [],
-} where first_day <= last_day, "has a last_day before its first_day"
+}
 
 pub data Crew is Json { id: Id, trade: Id, calendar: Id }
 
@@ -54,12 +59,44 @@ pub data Task is Json {
   rework_hours: Hours? = none,
 } where (rework_hours else hours) <= hours, "has more rework_hours than hours"
 
+// A Hijri date can make a range look backward or too long, so it's looked for first. That's why the
+// order of two dates isn't a `where`, which would be tested while the JSON is read.
 pub fn Portfolio.check_dates(self) {
-  claim succeeds == (time.days_between(@first_day, @last_day) <= 11_000)
+  claim succeeds == @has_playable_dates()
 
-  if time.days_between(@first_day, @last_day) > max_days_after_first {
-    fail Problem.too_long(@last_day)
+  @check_gregorian()
+  for index, calendar in @calendars {
+    if calendar.limits.find_where(limit => limit.last < limit.first) is some(at) {
+      fail Problem.backward_limit(index, at)
+    }
   }
+
+  days = time.days_between(@first_day, @last_day)
+  if days < 0 { fail Problem.backward_run }
+  if days > max_days_after_first { fail Problem.too_long(@last_day) }
+}
+
+fn Portfolio.check_gregorian(self) {
+  claim succeeds == @has_no_date_before(1900)
+
+  check_year(@first_day, "first_day")
+  check_year(@last_day, "last_day")
+  for calendar in @calendars {
+    for at, limit in calendar.limits {
+      check_year(limit.first, "limits[{at}].first of calendar \"{calendar.id}\"")
+      check_year(limit.last, "limits[{at}].last of calendar \"{calendar.id}\"")
+    }
+  }
+
+  for task in @tasks {
+    if task.earliest_start is some(start) {
+      check_year(start, "earliest_start of task \"{task.id}\"")
+    }
+  }
+}
+
+fn check_year(date: Date, field: Str) {
+  if date.year < first_year { fail Problem.not_gregorian(field, date) }
 }
 
 // The secrets are the seed and each task's odds of a defect.
@@ -86,6 +123,9 @@ pub type Problem =
   | no_crew(trade: Text, task: Text)
   | cycle(tasks: List<Text>)
   | too_many_hours
+  | not_gregorian(field: Text, date: Date)
+  | backward_limit(calendar: Size, limit: Size)
+  | backward_run
   | too_long(last_day: Date)
 
 Problem is Shown {
@@ -97,6 +137,11 @@ Problem is Shown {
       :no_crew(trade, task) => "task \"{task}\" needs the trade \"{trade}\", which no crew has"
       :cycle(tasks) => "these tasks need each other in a circle: {tasks.join(", ")}"
       :too_many_hours => "the tasks' hours add up to more than a 64-bit number holds"
+      :not_gregorian(field, date) =>
+        "{field} is {date}, but dates must be Gregorian, from {first_year}-01-01 on"
+      :backward_limit(calendar, limit) =>
+        "\"calendars[{calendar}].limits[{limit}]\": ends before it begins"
+      :backward_run => "has a last_day before its first_day"
       :too_long(last_day) => "last_day is {last_day}, but can be at most "
         + "{max_days_after_first.with_commas()} days after first_day"
     }

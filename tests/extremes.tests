@@ -8,8 +8,9 @@ import /src/portfolio { Portfolio }
 import /src/report { Period, Report }
 import ./generator { random_portfolio }
 
-// Dates and weekdays both repeat after 400 years.
+// Dates and weekdays both repeat after 400 years, and between 1901 and 2099 after 28.
 const days_in_400_years = 146_097
+const days_in_28_years = 10_227
 
 fn later(date: Date, days: Int) -> Date { date.plus_days(days) else panic("it's before 10000") }
 
@@ -37,10 +38,10 @@ fn periods_postponed(played: Report, days: Int) -> List<List<Period>> {
   }))
 }
 
-test "a portfolio plays the same in the first century and in the last millennium" (seed: u64) {
+test "a portfolio plays the same soon after 1900 and in the last millennium" (seed: u64) {
   input = random_portfolio(seed)
   usual = simulate(input)
-  for days in [-5 * days_in_400_years, 19 * days_in_400_years] {
+  for days in [-4 * days_in_28_years, 19 * days_in_400_years] {
     expect periods_postponed(simulate(postponed(input, days)), 0) == periods_postponed(usual, days)
   }
 }
