@@ -1,0 +1,54 @@
+// Checks that the hot season shortens shifts, and plays no part in which crew a task gets.
+
+import /crewsim { simulate }
+import /src/calendar { Calendar, Week }
+import /src/portfolio { Crew, Portfolio, Task }
+import /src/report { TaskReport }
+import /src/samples { crew, date, portfolio_of, task }
+
+fn outdoors(id: Str) -> Task { Task { ..task(id, 40), is_outdoor: true } }
+
+// Starts on a Sunday in July, with a 5-hour and an 8-hour crew, listed in each order.
+fn in_july(tasks: List<Task>) -> Portfolio {
+  var input = Portfolio { ..portfolio_of(tasks), first_day: date("2027-07-04") }
+  week = Week { sunday: 5, monday: 5, tuesday: 5, wednesday: 5, thursday: 5 }
+  input.calendars.push(Calendar { id: "mornings", week })
+  input.crews = [Crew { ..crew("short"), calendar: "mornings" }, crew("long")]
+  if each(false, true) { input.crews.reverse() }
+  input
+}
+
+// The crew and its hours, for each day that the task was worked on.
+fn shifts(worked: TaskReport) -> List<Text> {
+  worked.periods.filter(period => period.state == :working).flat_map(period => {
+    shift = "{period.crew else "nobody"} {period.hours_per_day else 0}h"
+    period.first.through(period.last).map(_ => shift)
+  })
+}
+
+fn finish(worked: TaskReport) -> Text? {
+  worked.periods.last_where(period => period.state == :working).map(period => "{period.last}")
+}
+
+test "a roof loses the same hours to heat, whichever crew is listed first" {
+  input = in_july([outdoors("roof")])
+  roof = simulate(input).tasks[0]
+  expect finish(roof) == "2027-07-13" and roof.hours_lost_to_heat == 21
+
+  // With 5 hours left, either crew could finish it.
+  expect shifts(roof) == List<Text>.filled(7, "long 5h") + ["{input.crews[0].id} 5h"]
+}
+
+test "an outdoor task that's left with the shorter crew loses nothing to heat" {
+  played = simulate(in_july([outdoors("roof"), outdoors("yard")]))
+  expect played.tasks.all(worked => finish(worked) == "2027-07-13")
+  expect played.tasks.map(worked => worked.hours_lost_to_heat) == [21, 0]
+}
+
+test "a lower-ranked indoor task is left with the shorter crew" {
+  played = simulate(in_july([outdoors("roof"), task("hall", 20)]))
+  roof = played.tasks[0]
+  hall = played.tasks[1]
+  expect shifts(hall) == List<Text>.filled(4, "short 5h") and finish(hall) == "2027-07-07"
+  expect finish(roof) == "2027-07-13" and roof.hours_lost_to_heat == 21
+}
