@@ -57,6 +57,7 @@ pub fn assign(plan: Plan, board: [Progress], day: Day) -> List<Activity> {
   claim result.size == plan.tasks.size
   claim no_crew_is_shared(result)
   claim every index, activity in result { is_justified(plan, board, day, index, activity) }
+  claim every index in 0..result.size { has_best_free_crew(plan, board, day, result, index) }
 
   // No task waits for a crew that's idle, or that's on a task which ranks below it.
   claim every index, activity in result {

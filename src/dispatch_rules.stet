@@ -95,6 +95,77 @@ pub spec fn is_full_shift(
     and (shift.hours_lost_to_heat == 0 or (task.is_outdoor and shift.hours == day.outdoor_hours))
 }
 
+// What the crew could put in on the task today if there were no outdoor limit.
+pub spec fn hours_on_offer(
+  plan: Plan,
+  board: [Progress],
+  day: Day,
+  index: Size,
+  crew: Size,
+) -> Int {
+  require is_morning(plan, board, day), index < plan.tasks.size, crew < plan.crews.size
+
+  task = plan.tasks[index]
+  site_hours = day.calendar_hours[plan.projects[task.project].calendar]
+  crew_hours = day.calendar_hours[plan.crews[crew].calendar]
+  min(task.hours - board[index].hours_done, min(site_hours, crew_hours))
+}
+
+// The crew offers more than the other, or as much and isn't listed after it.
+pub spec fn is_preferred(
+  plan: Plan,
+  board: [Progress],
+  day: Day,
+  index: Size,
+  crew: Size,
+  other: Size,
+) -> Bool {
+  require is_morning(plan, board, day), index < plan.tasks.size
+  require crew < plan.crews.size, other < plan.crews.size
+
+  offered = hours_on_offer(plan, board, day, index, crew)
+  rival = hours_on_offer(plan, board, day, index, other)
+  offered > rival or (offered == rival and crew <= other)
+}
+
+// If the task works, its crew is preferred to each one of its trade that higher tasks left free.
+pub spec fn has_best_free_crew(
+  plan: Plan,
+  board: [Progress],
+  day: Day,
+  activities: [Activity],
+  index: Size,
+) -> Bool {
+  require is_morning(plan, board, day), index < plan.tasks.size, index < activities.size
+
+  if activities[index] is :worked(shift) {
+    shift.crew < plan.crews.size and every other in plan.trades[plan.tasks[index].trade] {
+      is_taken_before(activities, index, other)
+        or is_preferred(plan, board, day, index, shift.crew, other)
+    }
+  } else {
+    true
+  }
+}
+
+// Assigns one morning twice, with and without the outdoor limit. A task that works under the limit
+// gets the crew that it would have got without it, if the same crews are free.
+pub proof fn heat_picks_no_crew(plan: Plan, board: [Progress], day: Day, index: Size) {
+  require is_morning(plan, board, day), index < plan.tasks.size
+
+  spec hot = assign(plan, board, day)
+  spec mild = assign(plan, board, Day { ..day, outdoor_hours: 24 })
+  claim if hot[index] is :worked(_) and leave_the_same_crews(plan, hot, mild, index) {
+    share_a_crew(hot[index], mild[index])
+  }
+}
+
+spec fn leave_the_same_crews(plan: Plan, one: [Activity], other: [Activity], index: Size) -> Bool {
+  every crew in 0..plan.crews.size {
+    is_taken_before(one, index, crew) == is_taken_before(other, index, crew)
+  }
+}
+
 // What the cause says is so. For :crews_busy, `assign` also claims where the crews are.
 pub spec fn is_true_cause(
   plan: Plan,

@@ -20,7 +20,7 @@ pub data Plan {
 }
   where every crew in crews { crew.calendar < calendars.size },
     every trade in trades {
-      every crew in trade { crew < crews.size }
+      trade.is_sorted() and every crew in trade { crew < crews.size }
     },
     every project in projects { project.calendar < calendars.size },
     every task in tasks { task.project < projects.size and task.trade < trades.size },

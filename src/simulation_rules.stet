@@ -39,6 +39,7 @@ pub proof fn every_day_is_justified(plan: Plan, run: History, task: Size, day: I
   spec entry = run.diary[day]
   spec activity = days_of(run.timelines[task].spans)[day]
   claim dispatch.is_justified(plan, entry.morning, entry.day, task, activity)
+  claim dispatch.has_best_free_crew(plan, entry.morning, entry.day, entry.activities, task)
   claim if activity is :waited(:crews_busy) {
     every crew in plan.trades[plan.tasks[task].trade] {
       entry.day.calendar_hours[plan.crews[crew].calendar] == 0

@@ -1,10 +1,11 @@
 // Checks that the hot season shortens shifts, and plays no part in which crew a task gets.
 
 import /crewsim { simulate }
-import /src/calendar { Calendar, Week }
+import /src/calendar { Calendar, DayHours, HotSeason, MonthDay, Week }
 import /src/portfolio { Crew, Portfolio, Task }
 import /src/report { TaskReport }
 import /src/samples { crew, date, portfolio_of, task }
+import ./generator { random_portfolio }
 
 fn outdoors(id: Str) -> Task { Task { ..task(id, 40), is_outdoor: true } }
 
@@ -51,4 +52,17 @@ test "a lower-ranked indoor task is left with the shorter crew" {
   hall = played.tasks[1]
   expect shifts(hall) == List<Text>.filled(4, "short 5h") and finish(hall) == "2027-07-07"
   expect finish(roof) == "2027-07-13" and roof.hours_lost_to_heat == 21
+}
+
+// Plays just the first day, in a hot season that lasts all year.
+fn first_crews(input: Portfolio, outdoor_hours: DayHours) -> List<Text?> {
+  first = MonthDay { month: 1, day: 1 }
+  hot_season = HotSeason { first, last: MonthDay { month: 12, day: 31 }, outdoor_hours }
+  played = simulate(Portfolio { ..input, hot_season, last_day: input.first_day })
+  played.tasks.map(worked => worked.periods[0].crew)
+}
+
+test "no outdoor limit that allows some work changes a morning's crews" (seed: u64) {
+  input = random_portfolio(seed)
+  for limit in [1, 4, 8] { expect first_crews(input, limit) == first_crews(input, 24) }
 }

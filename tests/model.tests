@@ -98,7 +98,7 @@ fn Model.decide(self, task: Task, date: Date, taken: [Text]) -> Period {
     .map(offer => (offer.0, min(offer.1, min(site, task.hours - job.done))))
   if offers.is_empty() { return waiting(date, :crews_off) }
 
-  free = offers.filter(offer => not taken.has(offer.0)).sorted_by(offer => -min(offer.1, cap))
+  free = offers.filter(offer => not taken.has(offer.0)).sorted_by(offer => -offer.1)
   (crew, hours) = free.first() else return waiting(date, :crews_busy)
   Period {
     first: date,
