@@ -21,10 +21,6 @@ SPEC.md is a brief, so these were decided without the owner. Most change what th
 8. **Can work that passed be faulty when it's rebuilt?** Yes, at the same odds. So with one seed, an
    extra crew can bring an extra inspection, an extra failure and a later finish. Drawing again only
    after a failure would make what-ifs match, but rebuilt work that had passed would never fail.
-9. **Which crew goes outdoors in the heat?** The first listed, of those that reach the cap, and
-   `hours_lost_to_heat` is what that crew lost. With a 5-hour and an 8-hour crew, a 40-hour roof takes
-   three more days in July, and loses 0 hours or 21, depending on which is listed first. The loss could
-   be measured against the best free crew instead, and the shorter crew could always be the one sent.
 10. **Who is charged for work that stood on two failures of one evening?** The one that's inspected
     first, which is the later work. So adding up `reopened` understates what a bad foundation cost.
     Listing it under both would count the hours twice.
@@ -39,13 +35,16 @@ SPEC.md is a brief, so these were decided without the owner. Most change what th
 6. True progress is never ahead of reported progress, and is never taken back.
 7. The same portfolio and seed always give the same report.
 8. No run plays more than 11,001 days, and none is played with a date before 1900.
+9. On any morning, a task that works gets the crew that it would have got, from the same free crews,
+   without the outdoor limit.
 
 ## Other rules
 - Tasks pick crews in a fixed order: by project priority, then by the longest chain of hours that
   starts with the task, then as listed. A task takes the highest priority of any that's built on it.
 - A task can lose its crew to a higher one on any morning. Moving a crew costs nothing.
-- A task has at most one crew a day, and a crew has one trade. The task gets the free crew that can
-  put in the most hours, or the first listed if several can.
+- A task has at most one crew a day, and a crew has one trade. The task gets the free crew that could
+  put in the most hours if there were no outdoor limit, or the first listed if several could. So a
+  lower-ranked indoor task may be left with a shorter crew.
 - A crew that finishes early does nothing more that day. The next task can start the day after.
 - An inspection is held after the day's work, on the first day that the site is open once its delay
   has passed. On one evening, later work is inspected first.
@@ -56,7 +55,8 @@ SPEC.md is a brief, so these were decided without the owner. Most change what th
 - `rework` is charged only to a task whose own prerequisite is making up lost hours. A task further
   along is charged to `prerequisite`. The `blocker` is the first listed prerequisite that fits the
   cause, so it may not lead back to the rework.
-- A day that the heat only shortens isn't a waiting day. Its hours go in `hours_lost_to_heat`.
+- The outdoor limit shortens the chosen crew's shift, and what it takes off goes in
+  `hours_lost_to_heat`. A day with no outdoor hours is a waiting day instead, and takes no crew.
 - Play stops once every task is accepted. A project with no tasks is finished on the first day.
 - If play stops at `last_day`, a project can be accepted and have no true finish, because it stands
   on another project's hidden defect.

@@ -91,6 +91,9 @@ These hold of the whole run and its report, for every portfolio that isn't refus
 - **Work.** A task is only worked on when its earliest start has come and its prerequisites have all
   of their hours, by a crew of its trade, and within that day's hours for the site, the crew and
   outdoor work. It gains just the hours of its shifts, and is finished just when it has them all.
+- **Which crew.** A task that works has the free crew of its trade that could put in the most hours
+  with no outdoor limit, or the first listed if several could. So from the same free crews, it gets
+  the same one with the limit as without it.
 - **Shifts.** A crew that's on a task works as long as those limits allow. The hours that it loses
   to heat are just those that the outdoor limit took off its shift.
 - **Waiting.** Each day of each task is in exactly one period, and a waiting period has one cause.
@@ -127,7 +130,6 @@ on generated portfolios:
 - How tasks rank, and that the report has them in the caller's order.
 - Which weekday's hours apply to a date, and whether it's in the hot season. The proofs of the
   limits take both as given.
-- Which free crew is picked.
 - Which prerequisite is named as the blocker, if several could be.
 - That defects come at the given rate between 0 and 1, and depend only on the seed and the task.
 

@@ -108,6 +108,12 @@ fn activity_of(
 
   claim is_justified(plan, board, day, index, result)
   claim if result is :worked(shift) { shift.crew < is_busy.size and not is_busy[shift.crew] }
+  claim if result is :worked(shift) {
+    every other in plan.trades[plan.tasks[index].trade] {
+      is_busy[other] or is_preferred(plan, board, day, index, shift.crew, other)
+    }
+  }
+
   claim if result is :waited(cause) and cause.is_lack_of_crews() {
     is_shortage(plan, day, is_busy, plan.tasks[index].trade, cause)
   }
@@ -122,8 +128,7 @@ fn activity_of(
   if obstacle(plan, board, day, task) is some(cause) { return :waited(cause) }
   if shortage is some(cause) { return :waited(cause) }
 
-  hours_left = task.hours - board[index].hours_done
-  if best_shift(plan, day, task, hours_left, is_busy) is some(shift) { return :worked(shift) }
+  if best_shift(plan, board, day, index, is_busy) is some(shift) { return :worked(shift) }
   is_any_on_duty = plan.trades[task.trade].any(crew => day.crew_hours(plan, crew) > 0)
   :waited(if is_any_on_duty { :crews_busy } else { :crews_off })
 }
@@ -144,17 +149,43 @@ fn obstacle(plan: Plan, board: [Progress], day: Day, task: Task) -> Cause? {
   none
 }
 
-// Picks the free crew that can put in the most hours, or the first listed if several can.
-fn best_shift(plan: Plan, day: Day, task: Task, hours_left: Int, is_busy: [Bool]) -> Shift? {
-  var best: Shift? = none
-  for crew in plan.trades[task.trade] {
+// Picks the free crew that could put in the most hours, or the first listed if several could. The
+// outdoor limit plays no part in that, and only shortens the shift afterward.
+fn best_shift(plan: Plan, board: [Progress], day: Day, index: Size, is_busy: [Bool]) -> Shift? {
+  proved require is_morning(plan, board, day),
+    index < plan.tasks.size,
+    is_busy.size == plan.crews.size
+
+  task = plan.tasks[index]
+  hours_left = task.hours - board[index].hours_done
+  var best: Size? = none, full_hours: DayHours = 0
+  crews = plan.trades[task.trade]
+  for at, crew in crews {
+    invariant if best is some(chosen) {
+      crews[..at].has(chosen)
+        and not is_busy[chosen]
+        and 0 < full_hours == hours_on_offer(plan, board, day, index, chosen)
+    } else {
+      full_hours == 0
+    }
+
+    invariant every other in crews[..at] {
+      is_busy[other]
+        or if best is some(chosen) {
+          is_preferred(plan, board, day, index, chosen, other)
+        } else {
+          hours_on_offer(plan, board, day, index, other) == 0
+        }
+    }
+
     if is_busy[crew] { continue }
-    full_hours = min(hours_left, min(day.site_hours(plan, task), day.crew_hours(plan, crew)))
-    hours = if task.is_outdoor { min(full_hours, day.outdoor_hours) } else { full_hours }
-    if hours > (best?.hours else 0) {
-      best = Shift { crew, hours, hours_lost_to_heat: full_hours - hours }
+    offered = min(hours_left, min(day.site_hours(plan, task), day.crew_hours(plan, crew)))
+    if offered > full_hours {
+      best = crew
+      full_hours = offered
     }
   }
 
-  best
+  hours = if task.is_outdoor { min(full_hours, day.outdoor_hours) } else { full_hours }
+  Shift { crew: try best, hours, hours_lost_to_heat: full_hours - hours }
 }
