@@ -1,29 +1,7 @@
 # Notes
 
 ## Open questions about the spec
-SPEC.md is a brief, so these were decided without the owner. Most change what the report says.
-
-1. **When is work inspected?** Each task is inspected on its own, a given number of days after it's
-   finished. The tasks after it don't wait for the result, which is how work gets built on a defect.
-   There are no hold points, inspectors are never scarce, and they miss nothing.
-2. **What is "built on" a task?** Every task that has it as a prerequisite, directly or through
-   others, in any project. There's no prerequisite that only sets an order.
-3. **How much is redone?** All of a reopened task, unless its `rework_hours` says less. Those are its
-   last hours, so a 100-hour wall with 10 of them loses nothing if its slab fails at hour 88.
-4. **Why do reported and true progress differ?** Only because of hidden defects. Contractors report
-   every hour that they worked and that hasn't been sent back, and never invent any.
-5. **What is the summer limit?** A cap on a day's outdoor hours. It defaults to 5 hours from 15 June
-   to 15 September, which is an 8-hour day less the three hours of the midday ban. The office should
-   confirm that, or supply its own. The cap is the same for all, so a 12-hour day loses 7 hours, and
-   a night crew isn't exempt.
-6. **Is a finished task waiting until it's inspected?** Yes, and those days have their own cause, so
-   a dashboard can leave them out.
-8. **Can work that passed be faulty when it's rebuilt?** Yes, at the same odds. So with one seed, an
-   extra crew can bring an extra inspection, an extra failure and a later finish. Drawing again only
-   after a failure would make what-ifs match, but rebuilt work that had passed would never fail.
-10. **Who is charged for work that stood on two failures of one evening?** The one that's inspected
-    first, which is the later work. So adding up `reopened` understates what a bad foundation cost.
-    Listing it under both would count the hours twice.
+None.
 
 ## Rules that must always hold
 1. A crew works on at most one task a day.
@@ -39,6 +17,8 @@ SPEC.md is a brief, so these were decided without the owner. Most change what th
    without the outdoor limit.
 
 ## Other rules
+- A task is built on its prerequisites, and on all that they're built on, in any project. There's no
+  prerequisite that only sets an order.
 - Tasks pick crews in a fixed order: by project priority, then by the longest chain of hours that
   starts with the task, then as listed. A task takes the highest priority of any that's built on it.
 - A task can lose its crew to a higher one on any morning. Moving a crew costs nothing.
@@ -46,17 +26,30 @@ SPEC.md is a brief, so these were decided without the owner. Most change what th
   put in the most hours if there were no outdoor limit, or the first listed if several could. So a
   lower-ranked indoor task may be left with a shorter crew.
 - A crew that finishes early does nothing more that day. The next task can start the day after.
+- The summer limit is a cap on a day's outdoor hours, by default 5 from 15 June to 15 September. It's
+  the same for all, so a 12-hour day loses 7 hours, and a night crew isn't exempt.
+- The outdoor limit shortens the chosen crew's shift, and what it takes off goes in
+  `hours_lost_to_heat`. A day with no outdoor hours is a waiting day instead, and takes no crew.
+- Each task is inspected on its own, and the tasks after it don't wait for the result. There are no
+  hold points, inspectors are never scarce, and they miss nothing.
+- A finished task is waiting until it's inspected, and those days have their own cause.
 - An inspection is held after the day's work, on the first day that the site is open once its delay
   has passed. On one evening, later work is inspected first.
+- Work that stood on two failures of one evening is charged to the one that's inspected first. So
+  adding up `reopened` counts no hour twice, but can understate what a bad foundation cost.
+- All of a reopened task is redone, unless its `rework_hours` says less. Those are its last hours, so
+  a 100-hour wall with 10 of them loses nothing if its slab fails at hour 88.
 - A reopened task needs a new inspection, even if it had passed. A task that hasn't reached its last
   `rework_hours` loses nothing and isn't listed as reopened, but it still waits for the repair.
 - Whether a task fails its nth inspection depends only on the seed, its id and its `defect_chance`.
   Renaming a task changes its draws. Adding a crew doesn't, but can change how many it makes.
+- Rebuilt work can be faulty at the same odds, even if it had passed. So with one seed, an extra crew
+  can bring an extra inspection, an extra failure and a later finish.
 - `rework` is charged only to a task whose own prerequisite is making up lost hours. A task further
   along is charged to `prerequisite`. The `blocker` is the first listed prerequisite that fits the
   cause, so it may not lead back to the rework.
-- The outdoor limit shortens the chosen crew's shift, and what it takes off goes in
-  `hours_lost_to_heat`. A day with no outdoor hours is a waiting day instead, and takes no crew.
+- Reported and true progress differ only because of hidden defects. Contractors report every hour
+  that they worked and that hasn't been sent back, and never invent any.
 - Play stops once every task is accepted. A project with no tasks is finished on the first day.
 - If play stops at `last_day`, a project can be accepted and have no true finish, because it stands
   on another project's hidden defect.

@@ -56,7 +56,7 @@ the walls waited map[prerequisite:16 rework:22 site_closed:12]
 
 [go/portfolio.go](go/portfolio.go) describes the input, and [go/report.go](go/report.go) the report
 and the causes of waiting. `SimulateJSON` takes and returns the same things as JSON.
-[NOTES.md](NOTES.md) has the rules of the simulation, and the questions that the brief left open.
+[NOTES.md](NOTES.md) has the rules of the simulation.
 
 One seed is one possible future. For a date to plan by, or to see what another crew would gain, run
 many, as the sample caller does. Goroutines may call at once.
