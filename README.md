@@ -114,8 +114,8 @@ These hold of the whole run and its report, for every portfolio that isn't refus
 - **Dates.** Each finish is the first day on which its curve reaches the project's total, and the
   true one is never the earlier. `accepted` is the day that the project's last task was accepted.
   Play stops on the first evening that everything stands accepted, or else on `last_day`.
-- **Limits.** No run is begun that could play more than 11,001 days, or that has a date before
-  1900. The check of dates refuses just those, and ranges that end before they begin.
+- **Limits.** No run is begun that could play more than 11,001 days, or that has a date
+  before 1900. The check of dates refuses just those, and ranges that end before they begin.
 - **Input.** What's played has the caller's tasks, hours, prerequisites, trades and calendars.
 
 The compiler also checks that a run can't reach a clock, a file or any randomness but the seed.
@@ -134,6 +134,6 @@ on generated portfolios:
 - That defects come at the given rate between 0 and 1, and depend only on the seed and the task.
 
 ## What's checked at run time
-The proofs cover the calls that return. That each task ranks after its prerequisites is checked on
-every call, and so are the indexes and sums that aren't proved safe. If a check fails, Go gets an
-error.
+The proofs cover the calls that return. That each task ranks after its prerequisites, and that a
+trade's crews stay in the caller's order, is checked on every call. So are the indexes and sums that
+aren't proved safe. If a check fails, Go gets an error.
