@@ -1,9 +1,13 @@
 # Notes
 
 ## Open questions about the spec
-None.
+- Should a count of `inspections` that a run took past 1,000,000 be accepted back? Any status that's
+  reported should be, but any count over that limit is to be refused. For now the report gives the
+  true count and the next run refuses it, since a capped count would silently change the task's
+  draws. A run adds at most one inspection a day, so this needs a status of 989,000 or more.
 
 ## Rules that must always hold
+They hold from any status that isn't refused.
 1. A crew works on at most one task a day.
 2. Assignments never draw on defects that are still undiscovered.
 3. Every day that a task waits is charged to exactly one cause, and that cause is true.
@@ -15,6 +19,10 @@ None.
 8. No run plays more than 11,001 days, and none is played with a date before 1900.
 9. On any morning, a task that works gets the crew that it would have got, from the same free crews,
    without the outdoor limit.
+10. Stop an unfinished run on any evening, and start another the next day from its statuses, with all
+    else the same. Together they give exactly the unbroken run's days, inspections, curves and final
+    statuses.
+11. A reported status tells nothing of defects that are still undiscovered.
 
 ## Other rules
 - A task is built on its prerequisites, and on all that they're built on, in any project. There's no
@@ -50,11 +58,27 @@ None.
   cause, so it may not lead back to the rework.
 - Reported and true progress differ only because of hidden defects. Contractors report every hour
   that they worked and that hasn't been sent back, and never invent any.
-- Play stops once every task is accepted. A project with no tasks is finished on the first day.
+- A task ranks by its full hours, whatever its status. Hours from before the run are sent back like
+  any others, and inspections from before it count toward its nth.
+- A task that starts out accepted has no defect of its own, even at a `defect_chance` of 1. If it's
+  reopened, it's rebuilt at its usual odds.
+- Work that a status puts ahead of a prerequisite or an `earliest_start` keeps its hours and is
+  inspected when due, but gets no crew until the usual rules allow. If it's finished, the tasks
+  directly after it may go on, since a task waits only for its own prerequisites.
+- A task's rework hours aren't true progress if it, or anything that it's built on, isn't accepted
+  and will fail its next inspection. That includes work that hasn't begun.
+- If all of a project's tasks start out finished, its reported finish is their latest `finished_on`,
+  even if they fail on the first evening. So is its true finish, unless some will be sent back. A
+  status doesn't recall a finish that was since undone, so a later run can report a later finish.
+- Play stops once every task is accepted, but `first_day` is always played. A project with no tasks
+  is finished on the first day.
 - If play stops at `last_day`, a project can be accepted and have no true finish, because it stands
   on another project's hidden defect.
 - A portfolio is refused for a repeated or unknown id, a circle of prerequisites, a trade that no
   crew has, a value out of range, text that isn't UTF-8 or an unknown JSON field. Calendars that
   never overlap aren't refused: the task waits until `last_day`, and its days say why.
-- A date before 1900 is reported ahead of a run that's too long, or a range that ends before it
-  begins. A Hijri date that no Gregorian year has, such as 1449-02-30, is refused as not being a date.
+- A date before 1900 is reported ahead of a run that's too long, a range that ends before it begins,
+  or any other fault in a status. A Hijri date that no Gregorian year has, such as 1449-02-30, is
+  refused as not being a date.
+- A value in a status that can't be read at all, such as that date or a number beyond 64 bits, is
+  refused by its path, as in `tasks[0].status.finished_on`, and not by its task's id.
