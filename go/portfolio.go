@@ -99,3 +99,18 @@ type Task struct {
 	// The last ReworkHours of its Hours are lost when it's reopened. If this is 0, they all are.
 	ReworkHours int `json:"rework_hours,omitempty"`
 }
+
+// A Status is where a task stands on an evening, as far as the people on site know.
+// The zero Status is that of a task that hasn't begun.
+type Status struct {
+	// HoursDone were reported and not sent back.
+	HoursDone int `json:"hours_done,omitempty"`
+	// HoursToRedo were sent back, and haven't been made up yet.
+	HoursToRedo int `json:"hours_to_redo,omitempty"`
+	// Inspections is how many it has had, passed or failed.
+	Inspections int `json:"inspections,omitempty"`
+	// FinishedOn is when it last got all of its hours. It's empty unless it has them all.
+	FinishedOn Date `json:"finished_on,omitempty"`
+	// AcceptedOn is when it passed, if it stands accepted.
+	AcceptedOn Date `json:"accepted_on,omitempty"`
+}

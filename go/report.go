@@ -37,6 +37,8 @@ type TaskReport struct {
 	WaitingDays     map[Cause]int `json:"waiting_days"`
 	HoursWorked     int           `json:"hours_worked"`
 	HoursLostToHeat int           `json:"hours_lost_to_heat"`
+	// Status is where it stood on the evening of LastDay. It tells nothing of undiscovered defects.
+	Status Status `json:"status"`
 }
 
 // An InspectionReport is the outcome of inspecting one task.

@@ -5,9 +5,10 @@ part board_rules
 import time { Date }
 import ./calendar { DayHours }
 import ./plan { Plan, Task }
+import ./portfolio { Status }
 
 // A finished task is waiting for its inspection, and an accepted one has passed it.
-pub type Stage = unfinished | finished(on: Date) | accepted(on: Date)
+pub type Stage = unfinished | finished(on: Date) | accepted(finished_on: Date, on: Date)
 
 pub data Progress {
   stage: Stage = :unfinished,
@@ -28,7 +29,28 @@ pub fn Progress.add_work(edit self, task: Task, hours: DayHours, date: Date) {
   if @hours_done == task.hours { @stage = :finished(date) }
 }
 
-pub fn Progress.is_accepted(self) -> Bool { @stage is :accepted(_) }
+pub fn Progress.accept(edit self, date: Date) {
+  :finished(finished_on) = @stage else panic("only finished work is inspected")
+  @stage = :accepted(finished_on, date)
+}
+
+pub fn Progress.is_accepted(self) -> Bool { @stage is :accepted(_, _) }
+
+pub fn Progress.status(self) -> Status {
+  claim @is_told_by(result)
+
+  counts = Status {
+    hours_done: @hours_done,
+    hours_to_redo: @hours_to_redo,
+    inspections: @inspections,
+  }
+
+  match @stage {
+    :unfinished => counts
+    :finished(finished_on) => Status { ..counts, finished_on }
+    :accepted(finished_on, accepted_on) => Status { ..counts, finished_on, accepted_on }
+  }
+}
 
 // Sends back the faulty task and all the work that's built on it. Returns what each of them lost.
 pub fn reopen(plan: Plan, edit board: [Progress], faulty: Size) -> List<Loss> {

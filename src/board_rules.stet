@@ -16,6 +16,18 @@ pub spec fn Progress.fits(self, task: Task) -> Bool {
 // The most hours that the task has ever had. So `hours_to_redo` is how far it stands below that.
 pub spec fn Progress.peak_hours(self) -> Int { @hours_done + @hours_to_redo }
 
+// The status says all that the board knows of the task, and nothing else.
+pub spec fn Progress.is_told_by(self, status: Status) -> Bool {
+  status.hours_done == @hours_done
+    and status.hours_to_redo == @hours_to_redo
+    and status.inspections == @inspections
+    and match @stage {
+      :unfinished => status.finished_on is none and status.accepted_on is none
+      :finished(on) => status.finished_on == on and status.accepted_on is none
+      :accepted(finished_on, on) => status.finished_on == finished_on and status.accepted_on == on
+    }
+}
+
 // What a shift of so many hours does to a task.
 pub spec fn is_advanced(
   task: Task,

@@ -14,7 +14,7 @@ pub spec fn Defects.dooms(self, plan: Plan, board: [Progress], task: Size) -> Bo
 pub spec fn Defects.lurks_in(self, plan: Plan, board: [Progress], task: Size) -> Bool {
   require @covers(plan), task < plan.tasks.size == board.size
 
-  board[task].stage is not :accepted(_)
+  board[task].stage is not :accepted(_, _)
     and board[task].hours_done > plan.tasks[task].safe_hours
     and @is_faulty(task, board[task].inspections)
 }

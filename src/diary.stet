@@ -60,7 +60,7 @@ pub spec fn is_untouched(board: [Progress]) -> Bool {
 }
 
 pub spec fn is_all_accepted(board: [Progress]) -> Bool {
-  every progress in board { progress.stage is :accepted(_) }
+  every progress in board { progress.stage is :accepted(_, _) }
 }
 
 // Each task's timeline says what the diary does.

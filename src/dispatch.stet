@@ -120,7 +120,7 @@ fn activity_of(
 
   task = plan.tasks[index]
   match board[index].stage {
-    :accepted(_) => return :done
+    :accepted(_, _) => return :done
     :finished(_) => return :waited(:inspection)
     :unfinished => {}
   }

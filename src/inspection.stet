@@ -84,7 +84,7 @@ pub fn settle(
 
     board[verdict.task].inspections += 1
     if verdict.is_passed {
-      board[verdict.task].stage = :accepted(date)
+      board[verdict.task].accept(date)
       inspections.push(Inspection { date, verdict, losses: [] })
     } else {
       inspections.push(Inspection { date, verdict, losses: reopen(plan, edit board, verdict.task) })

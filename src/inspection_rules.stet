@@ -72,8 +72,11 @@ pub spec fn is_settled(
       } else {
         after[i].hours_done == before[i].hours_done
           and after[i].hours_to_redo == before[i].hours_to_redo
-          and after[i].stage
-            == if is_inspected(found, i) { :accepted(date) } else { before[i].stage }
+          and if is_inspected(found, i) {
+            before[i].stage is :finished(on) and after[i].stage == :accepted(on, date)
+          } else {
+            after[i].stage == before[i].stage
+          }
       }
   }
 }
@@ -86,7 +89,8 @@ pub spec fn announces(held: [Inspection], date: Date, found: [Verdict]) -> Bool 
 }
 
 pub spec fn is_spared(now: Progress, before: Progress) -> Bool {
-  now.hours_done == before.hours_done and (now.stage == before.stage or now.stage is :accepted(_))
+  now.hours_done == before.hours_done
+    and (now.stage == before.stage or now.stage is :accepted(_, _))
 }
 
 // The inspections name just the tasks that lost hours, once each, and under a failure that the task

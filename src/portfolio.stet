@@ -59,6 +59,20 @@ pub data Task is Json {
   rework_hours: Hours? = none,
 } where (rework_hours else hours) <= hours, "has more rework_hours than hours"
 
+// Where a task stands on an evening, as far as the people on site know.
+pub data Status is Json {
+  // The hours that were reported and not sent back.
+  hours_done: Int = 0,
+  // Hours that were sent back, and haven't been made up yet.
+  hours_to_redo: Int = 0,
+  // How many it has had, passed or failed.
+  inspections: Int = 0,
+  // When it last got all of its hours, if it has them.
+  finished_on: Date? = none,
+  // When it passed, if it stands accepted.
+  accepted_on: Date? = none,
+}
+
 // A Hijri date can make a range look backward or too long, so it's looked for first. That's why the
 // order of two dates isn't a `where`, which would be tested while the JSON is read.
 pub fn Portfolio.check_dates(self) {

@@ -8,6 +8,7 @@ import ./defects { Defects }
 import ./dispatch { Activity }
 import ./inspection { Inspection }
 import ./plan { Plan }
+import ./portfolio { Status }
 import ./simulation { History, is_accounted_for, is_all_accepted }
 import ./timeline { days_of }
 
@@ -47,6 +48,8 @@ pub data TaskReport is Json {
   waiting_days: Map<Text, Int> = Map(),
   hours_worked: Int = 0,
   hours_lost_to_heat: Int = 0,
+  // Where it stood on the evening of last_day.
+  status: Status,
 }
 
 // A run of days on which a task did the same thing. It includes both of its ends.
@@ -135,7 +138,7 @@ fn acceptance(plan: Plan, history: History, project: Size) -> Date? {
   var latest = history.first_day
   for index, task in plan.tasks {
     if task.project != project { continue }
-    :accepted(date) = history.board[index].stage else return none
+    :accepted(_, date) = history.board[index].stage else return none
     if date > latest { latest = date }
   }
 
@@ -157,11 +160,12 @@ fn inspection_report(plan: Plan, held: Inspection) -> InspectionReport {
 }
 
 fn task_report(plan: Plan, history: History, index: Size) -> TaskReport {
-  proved require index < history.timelines.size == plan.tasks.size
+  proved require index < history.timelines.size == plan.tasks.size, index < history.board.size
   spec spans = history.timelines[index].spans
   claim result.tells(plan, history, index)
 
-  var report = TaskReport { id: plan.tasks[index].id }, day = 0
+  var report = TaskReport { id: plan.tasks[index].id, status: history.board[index].status() }
+  var day = 0
   for at, span in history.timelines[index].spans {
     invariant report.id == plan.tasks[index].id and day == days_of(spans[..at]).size
     invariant are_periods_of(plan, history.first_day, report.periods, days_of(spans[..at]))

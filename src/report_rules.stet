@@ -89,7 +89,7 @@ pub spec fn heat_loss_of(activity: Activity) -> Int {
   if activity is :worked(shift) { shift.hours_lost_to_heat } else { 0 }
 }
 
-// The periods and the totals are those of the task with this index.
+// The periods, the totals and the status are those of the task with this index.
 pub spec fn TaskReport.tells(self, plan: Plan, history: History, index: Int) -> Bool {
   opaque
 
@@ -101,6 +101,8 @@ pub spec fn TaskReport.tells(self, plan: Plan, history: History, index: Int) -> 
     and are_waits_of(@waiting_days, days)
     and @hours_worked == days.sum(hours_of)
     and @hours_lost_to_heat == days.sum(heat_loss_of)
+    and index < history.board.size
+    and history.board[index].is_told_by(@status)
 }
 
 // Every task is reported, and nothing else is.
@@ -141,14 +143,14 @@ pub spec fn is_acceptance(plan: Plan, history: History, project: Int, accepted: 
   require history.board.size == plan.tasks.size
 
   date = accepted else return any i, task in plan.tasks {
-    task.project == project and history.board[i].stage is not :accepted(_)
+    task.project == project and history.board[i].stage is not :accepted(_, _)
   }
 
   (every i, task in plan.tasks {
-    if task.project == project { history.board[i].stage is :accepted(on) and on <= date }
+    if task.project == project { history.board[i].stage is :accepted(_, on) and on <= date }
   })
     and (date == history.first_day or any i, task in plan.tasks {
-      task.project == project and history.board[i].stage == :accepted(date)
+      task.project == project and history.board[i].stage is :accepted(_, on) and on == date
     })
 }
 

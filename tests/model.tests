@@ -5,7 +5,7 @@
 
 import time { Date }
 import /crewsim { simulate }
-import /src/portfolio { Portfolio, Task }
+import /src/portfolio { Portfolio, Status, Task }
 import /src/report { Cause, InspectionReport, Period, Reopened, Report }
 import ./generator { random_portfolio }
 
@@ -169,7 +169,16 @@ fn modeled(input: Portfolio, told: [InspectionReport]) -> Model {
 fn expect_same_tasks(played: Report, model: Model) {
   expect played.tasks.map(task => task.id) == model.input.tasks.map(task => task.id)
   for task in played.tasks {
-    days = model.job(task.id).days
+    job = model.job(task.id)
+    expect task.status == Status {
+      hours_done: job.done,
+      hours_to_redo: job.most_done - job.done,
+      inspections: model.inspections.count(held => held.task == task.id),
+      finished_on: job.finished_on,
+      accepted_on: job.accepted_on,
+    }
+
+    days = job.days
     expect days == task.periods.flat_map(period => {
       period.first.through(period.last).map(date => Period { ..period, first: date, last: date })
     })
