@@ -2,6 +2,7 @@
 
 import json
 import time
+import ./src/board { starting_board }
 import ./src/defects { Defects }
 import ./src/plan { Plan }
 import ./src/portfolio { Portfolio, Problem }
@@ -15,12 +16,23 @@ pub fn simulate(input: Portfolio) -> Report fails Problem uses nothing {
     succeeds
       and result.tells(
         planned,
-        simulation.play(planned, Defects.plant(input, planned), input.first_day, input.last_day),
+        simulation.play(
+          planned,
+          Defects.plant(input, planned),
+          starting_board(input, planned),
+          input.first_day,
+          input.last_day,
+        ),
       )
   }
 
+  // It begins where the caller said that each task stood.
+  claim before simulation.play(planned, _, start, _, _) {
+    board.has_the_statuses(input, planned, start)
+  }
+
   // A run that could take more than 11,001 days is never begun.
-  claim before simulation.play(_, _, first_day, last_day) {
+  claim before simulation.play(_, _, _, first_day, last_day) {
     time.days_between(first_day, last_day) + 1 <= 11_001
   }
 
@@ -29,8 +41,11 @@ pub fn simulate(input: Portfolio) -> Report fails Problem uses nothing {
   }
 
   // Nor is one that has a date before 1900 anywhere in it.
-  claim before simulation.play(planned, _, first_day, last_day) {
-    first_day.year >= 1900 and last_day.year >= 1900 and planned.has_no_date_before(1900)
+  claim before simulation.play(planned, _, start, first_day, last_day) {
+    first_day.year >= 1900
+      and last_day.year >= 1900
+      and planned.has_no_date_before(1900)
+      and board.has_no_date_before(start, 1900)
   }
 
   claim if succeeds { result.has_no_double_booking() }
@@ -40,7 +55,8 @@ pub fn simulate(input: Portfolio) -> Report fails Problem uses nothing {
 
   checked = Plan(input)
   hidden = Defects.plant(input, checked)
-  history = simulation.play(checked, hidden, input.first_day, input.last_day)
+  opening = starting_board(input, checked)
+  history = simulation.play(checked, hidden, opening, input.first_day, input.last_day)
   played = Report(checked, history)
   proof report.projects_are_cautious(checked, hidden, history, played)
   played

@@ -98,6 +98,8 @@ type Task struct {
 	DefectChance float64 `json:"defect_chance,omitempty"`
 	// The last ReworkHours of its Hours are lost when it's reopened. If this is 0, they all are.
 	ReworkHours int `json:"rework_hours,omitempty"`
+	// Status is where it stood on the evening before FirstDay, so its dates must be earlier than that.
+	Status Status `json:"status,omitzero"`
 }
 
 // A Status is where a task stands on an evening, as far as the people on site know.
@@ -107,7 +109,7 @@ type Status struct {
 	HoursDone int `json:"hours_done,omitempty"`
 	// HoursToRedo were sent back, and haven't been made up yet.
 	HoursToRedo int `json:"hours_to_redo,omitempty"`
-	// Inspections is how many it has had, passed or failed.
+	// Inspections is how many it has had, passed or failed. A portfolio can give at most 1,000,000.
 	Inspections int `json:"inspections,omitempty"`
 	// FinishedOn is when it last got all of its hours. It's empty unless it has them all.
 	FinishedOn Date `json:"finished_on,omitempty"`

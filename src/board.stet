@@ -5,7 +5,7 @@ part board_rules
 import time { Date }
 import ./calendar { DayHours }
 import ./plan { Plan, Task }
-import ./portfolio { Status }
+import ./portfolio { Portfolio, Status }
 
 // A finished task is waiting for its inspection, and an accepted one has passed it.
 pub type Stage = unfinished | finished(on: Date) | accepted(finished_on: Date, on: Date)
@@ -20,6 +20,28 @@ pub data Progress {
 
 // The hours that one task lost to a failed inspection.
 pub data Loss { task: Size, hours: Int }
+
+// The board on the evening before the first day.
+pub fn starting_board(input: Portfolio, plan: Plan) -> List<Progress> {
+  proved require plan.stands_for(input), input.has_possible_statuses()
+  claim has_the_statuses(input, plan, result)
+  claim fits(plan, result) and is_earlier_than(result, input.first_day)
+
+  plan.tasks.map(task => Progress(input.tasks[task.position].status else Status {}))
+}
+
+fn Progress.new(status: Status) -> Progress {
+  Progress {
+    stage: match (status.finished_on, status.accepted_on) {
+      (none, _) => :unfinished
+      (some(finished_on), none) => :finished(finished_on)
+      (some(finished_on), some(accepted_on)) => :accepted(finished_on, accepted_on)
+    },
+    hours_done: status.hours_done,
+    hours_to_redo: status.hours_to_redo,
+    inspections: status.inspections,
+  }
+}
 
 pub fn Progress.add_work(edit self, task: Task, hours: DayHours, date: Date) {
   claim is_advanced(task, old self, hours, date, self)

@@ -28,6 +28,35 @@ pub spec fn Progress.is_told_by(self, status: Status) -> Bool {
     }
 }
 
+// Each task stands where the caller said, or hasn't begun if the caller said nothing.
+pub spec fn has_the_statuses(input: Portfolio, plan: Plan, board: [Progress]) -> Bool {
+  board.size == plan.tasks.size and every i, task in plan.tasks {
+    task.position < input.tasks.size
+      and board[i].is_told_by(input.tasks[task.position].status else Status {})
+  }
+}
+
+// All that the board shows happened before this date, and nothing was accepted before its finish.
+pub spec fn is_earlier_than(board: [Progress], date: Date) -> Bool {
+  every progress in board {
+    match progress.stage {
+      :unfinished => true
+      :finished(on) => on < date
+      :accepted(finished_on, on) => finished_on <= on < date
+    }
+  }
+}
+
+pub spec fn has_no_date_before(board: [Progress], year: Int) -> Bool {
+  every progress in board {
+    match progress.stage {
+      :unfinished => true
+      :finished(on) => on.year >= year
+      :accepted(finished_on, on) => finished_on.year >= year and on.year >= year
+    }
+  }
+}
+
 // What a shift of so many hours does to a task.
 pub spec fn is_advanced(
   task: Task,

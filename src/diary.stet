@@ -44,19 +44,15 @@ pub spec fn Entry.is_fair(self, plan: Plan, defects: Defects) -> Bool {
     and inspection.is_fair(plan, @afternoon, @day, defects, @verdicts)
 }
 
-// The days follow each other and go by the rules. The first begins with nothing done, and nothing
+// The days follow each other and go by the rules. The first begins with `start`, and nothing
 // changes the board overnight.
-pub spec fn is_diary(plan: Plan, first_day: Date, diary: [Entry]) -> Bool {
+pub spec fn is_diary(plan: Plan, start: [Progress], first_day: Date, diary: [Entry]) -> Bool {
   every n, entry in diary {
     entry.is_lawful(plan)
       and entry.day.is_as_planned(plan)
       and time.days_between(first_day, entry.day.date) == n
-      and if n == 0 { is_untouched(entry.morning) } else { entry.morning == diary[n - 1].evening }
+      and if n == 0 { entry.morning == start } else { entry.morning == diary[n - 1].evening }
   }
-}
-
-pub spec fn is_untouched(board: [Progress]) -> Bool {
-  every progress in board { progress == Progress {} }
 }
 
 pub spec fn is_all_accepted(board: [Progress]) -> Bool {
@@ -76,7 +72,7 @@ pub spec fn are_timelines_of(timelines: [Timeline], diary: [Entry]) -> Bool {
 pub spec fn History.is_run_of(self, plan: Plan) -> Bool {
   @diary.size == time.days_between(@first_day, @last_day) + 1
     and @diary.size > 0
-    and is_diary(plan, @first_day, @diary)
+    and is_diary(plan, @start, @first_day, @diary)
     and @board == @diary[@diary.size - 1].evening
     and @timelines.size == plan.tasks.size
     and are_timelines_of(@timelines, @diary)

@@ -48,9 +48,10 @@ pub data Task {
 
 pub fn Plan.new(input: Portfolio) -> Plan {
   claim if succeeds { result.stands_for(input) and result.names_crews_apart() }
-  claim if succeeds { input.has_playable_dates() }
+  claim if succeeds { input.has_playable_dates() and input.has_possible_statuses() }
 
   input.check_dates()
+  input.check_statuses()
   checked(input.without_secrets())
 }
 

@@ -17,6 +17,8 @@ const first_year = 1900
 // A little over 30 years. Work that can never finish takes memory for every day up to last_day.
 const max_days_after_first = 11_000
 
+const max_inspections = 1_000_000
+
 pub data Portfolio is Json {
   // Decides which work is faulty.
   seed: u64 = 0,
@@ -57,6 +59,8 @@ pub data Task is Json {
   defect_chance: Chance = 0.0,
   // The last so many of its hours are lost when it's reopened. By default, they all are.
   rework_hours: Hours? = none,
+  // Where it stood on the evening before first_day. By default, it hasn't begun.
+  status: Status? = none,
 } where (rework_hours else hours) <= hours, "has more rework_hours than hours"
 
 // Where a task stands on an evening, as far as the people on site know.
@@ -106,11 +110,78 @@ fn Portfolio.check_gregorian(self) {
     if task.earliest_start is some(start) {
       check_year(start, "earliest_start of task \"{task.id}\"")
     }
+
+    status = task.status else continue
+    if status.finished_on is some(on) { check_year(on, "status.finished_on of task \"{task.id}\"") }
+    if status.accepted_on is some(on) { check_year(on, "status.accepted_on of task \"{task.id}\"") }
   }
 }
 
 fn check_year(date: Date, field: Str) {
   if date.year < first_year { fail Problem.not_gregorian(field, date) }
+}
+
+// These aren't `where`s, since a refusal has to give the task's id, and come after `check_dates`.
+pub fn Portfolio.check_statuses(self) {
+  claim succeeds == @has_possible_statuses()
+
+  for task in @tasks {
+    if task.status is some(status) and status.fault(task.hours, @first_day) is some(fault) {
+      fail Problem.bad_status(task.id, fault.0, fault.1)
+    }
+  }
+}
+
+// Returns the first field that can't be right, and why.
+fn Status.fault(self, hours: Hours, first_day: Date) -> (Text, Text)? {
+  claim (result is none) == (@is_possible(hours, first_day) and @inspections <= 1_000_000)
+
+  if not (0 <= @hours_done <= hours) {
+    return ("hours_done", "is {@hours_done}, but must be from 0 to the task's {hours} hours")
+  }
+
+  left = hours - @hours_done
+  if not (0 <= @hours_to_redo <= left) {
+    return (
+      "hours_to_redo",
+      "is {@hours_to_redo}, but must be from 0 to the {left} that hours_done leaves",
+    )
+  }
+
+  if not (0 <= @inspections <= max_inspections) {
+    return (
+      "inspections",
+      "is {@inspections}, but must be from 0 to {max_inspections.with_commas()}",
+    )
+  }
+
+  finished_on = @finished_on else {
+    if @accepted_on is not none { return ("accepted_on", "is given without finished_on") }
+    if left == 0 {
+      return ("finished_on", "is missing, but hours_done has all of the task's hours")
+    }
+
+    return none
+  }
+
+  if left > 0 {
+    return ("finished_on", "is given, but hours_done is only {@hours_done} of {hours}")
+  }
+
+  if finished_on >= first_day {
+    return ("finished_on", "is {finished_on}, but must be before first_day")
+  }
+
+  accepted_on = try @accepted_on
+  if accepted_on < finished_on {
+    return ("accepted_on", "is {accepted_on}, but can't be before finished_on")
+  }
+
+  if accepted_on >= first_day {
+    return ("accepted_on", "is {accepted_on}, but must be before first_day")
+  }
+
+  none
 }
 
 // The secrets are the seed and each task's odds of a defect.
@@ -141,6 +212,7 @@ pub type Problem =
   | backward_limit(calendar: Size, limit: Size)
   | backward_run
   | too_long(last_day: Date)
+  | bad_status(task: Text, field: Text, reason: Text)
 
 Problem is Shown {
   fn text(self) -> Text {
@@ -158,6 +230,7 @@ Problem is Shown {
       :backward_run => "has a last_day before its first_day"
       :too_long(last_day) => "last_day is {last_day}, but can be at most "
         + "{max_days_after_first.with_commas()} days after first_day"
+      :bad_status(task, field, reason) => "status.{field} of task \"{task}\" {reason}"
     }
   }
 }

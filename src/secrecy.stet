@@ -8,18 +8,19 @@ pub proof fn hidden_defects_change_no_run(
   plan: Plan,
   one: Defects,
   other: Defects,
+  start: [Progress],
   first_day: Date,
   last_day: Date,
 ) {
-  require one.covers(plan), other.covers(plan), first_day <= last_day
-  claim if play(plan, one, first_day, last_day) returns one_run {
-    if play(plan, other, first_day, last_day) returns other_run {
+  require one.covers(plan), other.covers(plan), fits(plan, start), first_day <= last_day
+  claim if play(plan, one, start, first_day, last_day) returns one_run {
+    if play(plan, other, start, first_day, last_day) returns other_run {
       agree_until_told_apart(one_run, other_run)
     }
   }
 
-  if play(plan, one, first_day, last_day) returns one_run {
-    if play(plan, other, first_day, last_day) returns other_run {
+  if play(plan, one, start, first_day, last_day) returns one_run {
+    if play(plan, other, start, first_day, last_day) returns other_run {
       runs_agree(plan, one_run, other_run, last_day)
     }
   }
@@ -48,6 +49,7 @@ pub spec fn held_on(inspections: [Inspection], first_day: Date, n: Int) -> [Insp
 
 proof fn runs_agree(plan: Plan, one: History, other: History, last_day: Date) {
   require one.is_run_of(plan), other.is_run_of(plan), one.first_day == other.first_day
+  require one.start == other.start
   require one.ends_on_time(last_day), other.ends_on_time(last_day)
   claim agree_until_told_apart(one, other)
 
@@ -62,6 +64,7 @@ proof fn runs_agree(plan: Plan, one: History, other: History, last_day: Date) {
 
 proof fn days_agree(plan: Plan, one: History, other: History, last_day: Date, n: Int) {
   require one.is_run_of(plan), other.is_run_of(plan), one.first_day == other.first_day
+  require one.start == other.start
   require one.ends_on_time(last_day), other.ends_on_time(last_day)
   require 0 <= n < one.diary.size, have_same_inspections(one, other, n)
   claim n < other.diary.size and begin_alike(one.diary[n], other.diary[n])
@@ -69,8 +72,8 @@ proof fn days_agree(plan: Plan, one: History, other: History, last_day: Date, n:
 
   if n > 0 {
     days_agree(plan, one, other, last_day, n - 1)
-    held_on_is_in_diary(plan, one.first_day, one.diary, n - 1)
-    held_on_is_in_diary(plan, other.first_day, other.diary, n - 1)
+    held_on_is_in_diary(plan, one.start, one.first_day, one.diary, n - 1)
+    held_on_is_in_diary(plan, other.start, other.first_day, other.diary, n - 1)
     evenings_agree(plan, one.diary[n - 1], other.diary[n - 1])
   }
 
@@ -85,7 +88,6 @@ proof fn mornings_agree(plan: Plan, one: Entry, other: Entry) {
   require one.is_lawful(plan), other.is_lawful(plan)
   require one.day.is_as_planned(plan), other.day.is_as_planned(plan), one.day.date == other.day.date
   require one.morning == other.morning
-    or (is_untouched(one.morning) and is_untouched(other.morning))
   claim begin_alike(one, other)
 }
 
@@ -99,15 +101,21 @@ proof fn evenings_agree(plan: Plan, one: Entry, other: Entry) {
   prove one.verdicts == other.verdicts
 }
 
-proof fn held_on_is_in_diary(plan: Plan, first_day: Date, diary: [Entry], n: Int) {
-  require is_diary(plan, first_day, diary), n >= 0
+proof fn held_on_is_in_diary(
+  plan: Plan,
+  start: [Progress],
+  first_day: Date,
+  diary: [Entry],
+  n: Int,
+) {
+  require is_diary(plan, start, first_day, diary), n >= 0
   claim held_on(diary.flat_map(entry => entry.inspections), first_day, n)
     == if n < diary.size { diary[n].inspections } else { [] }
   decreases diary.size
 
   if diary.last() is some(entry) {
     earlier = diary[..diary.size - 1]
-    held_on_is_in_diary(plan, first_day, earlier, n)
+    held_on_is_in_diary(plan, start, first_day, earlier, n)
 
     // The last day's inspections all have its date, so they're all kept or all left out.
     prove every held in entry.inspections {

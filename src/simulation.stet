@@ -15,6 +15,8 @@ import ./timeline { Timeline, days_of }
 pub data History {
   first_day: Date,
   last_day: Date,
+  // The board on the evening before the first day.
+  start: List<Progress>,
   // As it stood at the end of the last day.
   board: List<Progress>,
   // One for each task, in the plan's order.
@@ -29,17 +31,24 @@ pub data History {
 // A project's progress in hours, at the end of each day.
 pub data Curve { reported_hours: List<Int> = [], true_hours: List<Int> = [] }
 
-// Plays until everything is accepted, or to the end of `last_day`.
-pub fn play(plan: Plan, defects: Defects, first_day: Date, last_day: Date) -> History {
+// Plays on from `start` until everything is accepted, or to the end of `last_day`.
+pub fn play(
+  plan: Plan,
+  defects: Defects,
+  start: [Progress],
+  first_day: Date,
+  last_day: Date,
+) -> History {
   require first_day <= last_day
-  proved require defects.covers(plan)
+  proved require defects.covers(plan), fits(plan, start)
+  claim result.start == start
   claim result.first_day == first_day and result.timelines.size == plan.tasks.size
   claim is_accounted_for(result.timelines, time.days_between(first_day, result.last_day) + 1)
   claim result.is_run_with(plan, defects) and result.ends_on_time(last_day)
   claim are_curves_of(plan, defects, result.curves, result.diary)
   claim every curve in result.curves { is_never_taken_back(curve.true_hours, curve.reported_hours) }
 
-  var board = List.filled(plan.tasks.size, Progress {})
+  var board = copy start
   var timelines = List.filled(plan.tasks.size, Timeline())
   var curves = List.filled(plan.projects.size, Curve {})
   var inspections = List<Inspection>(), date = first_day
@@ -48,8 +57,8 @@ pub fn play(plan: Plan, defects: Defects, first_day: Date, last_day: Date) -> Hi
     invariant is_accounted_for(timelines, time.days_between(first_day, date))
     invariant diary.size == time.days_between(first_day, date)
     invariant time.days_between(date, last_day) >= 0
-    invariant is_diary(plan, first_day, diary) and are_timelines_of(timelines, diary)
-    invariant if diary.last() is some(entry) { board == entry.evening } else { is_untouched(board) }
+    invariant is_diary(plan, start, first_day, diary) and are_timelines_of(timelines, diary)
+    invariant if diary.last() is some(entry) { board == entry.evening } else { board == start }
     invariant are_curves_of(plan, defects, curves, diary)
     invariant inspections == diary.flat_map(entry => entry.inspections)
     invariant every entry in diary {
@@ -70,6 +79,7 @@ pub fn play(plan: Plan, defects: Defects, first_day: Date, last_day: Date) -> Hi
   history = History {
     first_day,
     last_day: date,
+    start,
     board,
     timelines,
     curves,

@@ -3,6 +3,7 @@
 import time { Date }
 import /crewsim { simulate }
 import /src/portfolio { Portfolio, Status, Task }
+import /src/report { Report }
 import /src/samples { date, portfolio_of, task }
 
 fn on(month_and_day: Str) -> Date { date("2027-{month_and_day}") }
@@ -40,4 +41,121 @@ test "a status is the same whether or not the work hides a defect" {
   input.tasks[0].defect_chance = each(0.0, 1.0)
   expect simulate(input).tasks.map(played => played.status)
     == [Status { hours_done: 80, finished_on: on("06-21") }, Status { hours_done: 64 }]
+}
+
+fn under_way(first_day: Str, slab: Status?, walls: Status? = none) -> Portfolio {
+  var input = school(first_day)
+  input.tasks[0].status = slab
+  input.tasks[1].status = walls
+  input
+}
+
+fn finished_slab() -> Status { Status { hours_done: 80, finished_on: on("06-21") } }
+
+// The school's reported finish, its true finish and the day that it was accepted.
+fn dates(played: Report) -> List<Text> {
+  project = played.projects[0]
+  [project.reported_finish, project.true_finish, project.accepted].map(found => {
+    if found is some(day) { Text("{day}".trim_prefix("2027-")) } else { "none" }
+  })
+}
+
+fn slab_inspections(played: Report) -> List<Text> {
+  played.inspections.filter(held => held.task == "slab").map(held => {
+    losses = held.reopened.map(loss => " {loss.task} -{loss.hours_lost}").join(",")
+    "{held.date} {if held.is_passed { "passed" } else { "failed:" }}{losses}"
+  })
+}
+
+test "work from before the run can hide a defect, and is sent back like any other" {
+  played = simulate(under_way("07-04", finished_slab(), Status { hours_done: 64 }))
+  expect played.projects[0].reported_hours[0] == 152 and played.projects[0].true_hours[0] == 0
+  expect slab_inspections(played)[0] == "2027-07-19 failed: slab -80, walls -120"
+  expect dates(played) == ["07-12", "08-31", "09-07"]
+  expect played.tasks.map(told => told.hours_worked) == [80, 176]
+}
+
+test "a task that has had one inspection gets its second" {
+  slab = Status { ..finished_slab(), inspections: 1 }
+  played = simulate(under_way("07-04", slab, Status { hours_done: 64 }))
+  expect slab_inspections(played) == ["2027-07-19 passed"]
+  expect dates(played) == ["07-12", "07-12", "07-19"]
+}
+
+test "accepted work has no defect of its own" {
+  slab = Status { ..finished_slab(), accepted_on: on("06-25") }
+  var input = under_way("07-04", slab, Status { hours_done: 64 })
+  input.tasks[0].defect_chance = 1.0
+  played = simulate(input)
+  expect slab_inspections(played).is_empty() and played.tasks[0].waiting_days.is_empty()
+  expect played.projects[0].true_hours[0] == 152
+  expect dates(played) == ["07-12", "07-12", "07-12"]
+}
+
+test "hours to redo from before the run make the next task wait for rework" {
+  stopped = simulate(Portfolio { ..school("06-06"), last_day: on("07-21") })
+  played = simulate(under_way("07-22", stopped.tasks[0].status, stopped.tasks[1].status))
+  expect played.tasks[1].waiting_days == Map.of_pairs([("rework", 20), ("site_closed", 6)])
+  expect dates(played) == ["08-31", "08-31", "09-07"]
+  expect played.tasks[0].status
+    == Status { hours_done: 80, inspections: 2, finished_on: on("08-10"), accepted_on: on("09-07") }
+}
+
+fn refusal(input: Portfolio) -> Text? {
+  _ = simulate(input) catch problem { return "{problem}" }
+  none
+}
+
+test "a status that can't be right is refused, with its task and its field" {
+  (field, slab) = each(
+    ("hours_done", Status { hours_done: -1 }),
+    ("hours_done", Status { hours_done: Int.min_value() }),
+    ("hours_done", Status { hours_done: 81 }),
+    ("hours_to_redo", Status { hours_to_redo: -1 }),
+    ("hours_to_redo", Status { hours_done: 50, hours_to_redo: 31 }),
+    ("hours_to_redo", Status { hours_done: 50, hours_to_redo: Int.max_value() }),
+    ("inspections", Status { inspections: -1 }),
+    ("inspections", Status { inspections: 1_000_001 }),
+    ("finished_on", Status { hours_done: 80 }),
+    ("finished_on", Status { ..finished_slab(), hours_done: 79 }),
+    ("finished_on", Status { hours_done: 80, finished_on: on("07-04") }),
+    ("accepted_on", Status { hours_done: 40, accepted_on: on("06-25") }),
+    ("accepted_on", Status { ..finished_slab(), accepted_on: on("06-20") }),
+    ("accepted_on", Status { ..finished_slab(), accepted_on: on("07-04") }),
+  )
+
+  message = refusal(under_way("07-04", slab)) else "played"
+  expect message.starts_with("status.{field} of task \"slab\" is ")
+}
+
+test "a status at the edge of what's allowed is played" {
+  slab = each(
+    Status { hours_done: 50, hours_to_redo: 30 },
+    Status { inspections: 1_000_000 },
+    Status { hours_done: 80, finished_on: on("07-03") },
+    Status { hours_done: 80, finished_on: on("07-03"), accepted_on: on("07-03") },
+    Status { hours_done: 80, finished_on: date("1900-01-01") },
+  )
+
+  expect simulate(under_way("07-04", slab)).is_complete
+}
+
+test "a Hijri date in a status is reported ahead of any dates that are out of order" {
+  hijri = date("1449-01-20")
+  why = "is 1449-01-20, but dates must be Gregorian, from 1900-01-01 on"
+  expect refusal(under_way("07-04", Status { ..finished_slab(), accepted_on: hijri }))
+    == "status.accepted_on of task \"slab\" {why}"
+
+  input = under_way("06-20", finished_slab(), Status { hours_done: 120, finished_on: hijri })
+  expect refusal(Portfolio { ..input, last_day: on("01-01") })
+    == "status.finished_on of task \"walls\" {why}"
+}
+
+// NOTES.md has this as an open question.
+test "a count that a run takes past the limit is reported as it is, and refused if handed back" {
+  var input = under_way("07-04", Status { ..finished_slab(), inspections: 1_000_000 })
+  input.last_day = on("07-19")
+  slab = simulate(input).tasks[0].status
+  expect slab.inspections == 1_000_001
+  expect simulate(under_way("07-20", slab)) fails :bad_status("slab", "inspections", _)
 }
