@@ -14,10 +14,13 @@ type Report struct {
 }
 
 // A ProjectReport has a project's progress. A date that wasn't reached is empty.
+// If all of its tasks start out finished, ReportedFinish is their latest FinishedOn. So is TrueFinish,
+// unless some of that work will be sent back. Accepted may likewise be before FirstDay.
 type ProjectReport struct {
 	ID         string `json:"id"`
 	TotalHours int    `json:"total_hours"`
 	// ReportedHours has the progress at the end of each day, starting with FirstDay.
+	// It counts the hours from before the run.
 	ReportedHours []int `json:"reported_hours"`
 	// TrueHours is the same, less the hours that a hidden defect is going to send back.
 	TrueHours []int `json:"true_hours"`
@@ -29,7 +32,7 @@ type ProjectReport struct {
 	Accepted Date `json:"accepted,omitempty"`
 }
 
-// A TaskReport accounts for all of a task's days.
+// A TaskReport accounts for all of a task's days that were played, and no earlier ones.
 type TaskReport struct {
 	ID string `json:"id"`
 	// Each day from FirstDay to LastDay is in exactly one of the Periods.

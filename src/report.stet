@@ -4,6 +4,7 @@ part report_rules
 
 import json { Json }
 import time { Date }
+import ./board { Progress, is_earlier_than }
 import ./defects { Defects }
 import ./dispatch { Activity }
 import ./inspection { Inspection }
@@ -32,7 +33,8 @@ pub data ProjectReport is Json {
   // that a hidden defect is going to send back.
   reported_hours: List<Int>,
   true_hours: List<Int>,
-  // The first day on which the contractor could say that every task was finished.
+  // The first day on which the contractor could say that every task was finished. This and the next
+  // two can be before first_day, if all of its tasks started out finished.
   reported_finish: Date?,
   // The day that it was finished with nothing left to send back.
   true_finish: Date?,
@@ -103,46 +105,67 @@ pub fn Report.new(plan: Plan, history: History) -> Report {
     tasks_share_no_crew(plan, history, as_listed[i], tasks[i], as_listed[j], tasks[j])
   }
 
+  groups = tasks_by_project(plan)
   Report {
     first_day: history.first_day,
     last_day: history.last_day,
     is_complete: history.board.all(progress => progress.is_accepted()),
-    projects: List.filled_by(plan.projects.size, index => project_report(plan, history, index)),
+    projects: List.filled_by(
+      plan.projects.size,
+      index => project_report(plan, history, index, groups[index]),
+    ),
     tasks,
     inspections: history.inspections.map(held => inspection_report(plan, held)),
   }
 }
 
-fn project_report(plan: Plan, history: History, project: Size) -> ProjectReport {
+fn project_report(plan: Plan, history: History, project: Size, tasks: [Size]) -> ProjectReport {
   proved require project < history.curves.size == plan.projects.size,
-    history.board.size == plan.tasks.size
+    history.start.size == history.board.size == plan.tasks.size,
+    are_tasks_of(plan, project, tasks)
   claim result.tells(plan, history, project)
 
   curve = history.curves[project]
   total_hours = plan.tasks.sum(task => if task.project == project { task.hours } else { 0 })
+  var reported_finish = curve.reported_hours.find(total_hours).map(day => date_of(history, day))
+  var true_finish = curve.true_hours.find(total_hours).map(day => date_of(history, day))
+  if latest(tasks.map(task => history.start[task].status().finished_on)) is some(before_the_run) {
+    reported_finish = before_the_run
+
+    // No crew can have added to it on the first day, so it's true then just if it already was.
+    if true_finish == history.first_day { true_finish = before_the_run }
+  }
+
+  acceptances = tasks.map(task => history.board[task].status().accepted_on)
   ProjectReport {
     id: plan.projects[project].id,
     total_hours,
     reported_hours: curve.reported_hours,
     true_hours: curve.true_hours,
-    reported_finish: curve.reported_hours.find(total_hours).map(day => date_of(history, day)),
-    true_finish: curve.true_hours.find(total_hours).map(day => date_of(history, day)),
-    accepted: acceptance(plan, history, project),
+    reported_finish,
+    true_finish,
+    accepted: if tasks.is_empty() { history.first_day } else { latest(acceptances) },
   }
 }
 
-fn acceptance(plan: Plan, history: History, project: Size) -> Date? {
-  proved require history.board.size == plan.tasks.size
-  claim is_acceptance(plan, history, project, result)
+fn tasks_by_project(plan: Plan) -> List<List<Size>> {
+  claim result.size == plan.projects.size
+  claim every project, tasks in result { are_tasks_of(plan, project, tasks) }
 
-  var latest = history.first_day
-  for index, task in plan.tasks {
-    if task.project != project { continue }
-    :accepted(_, date) = history.board[index].stage else return none
-    if date > latest { latest = date }
+  var groups = List.filled(plan.projects.size, List<Size>())
+  for index, task in plan.tasks { groups[task.project].push(index) }
+  groups
+}
+
+// Returns none if any date is missing, or there are none.
+fn latest(dates: [Date?]) -> Date? {
+  var found: Date? = none
+  for listed in dates {
+    date = try listed
+    if date >= (found else date) { found = date }
   }
 
-  latest
+  found
 }
 
 fn inspection_report(plan: Plan, held: Inspection) -> InspectionReport {

@@ -7,7 +7,7 @@ pub spec fn Report.tells(self, plan: Plan, history: History) -> Bool {
   @is_complete == is_all_accepted(history.board)
     and @tells_tasks(plan, history)
     and @projects.size == history.curves.size == plan.projects.size
-    and history.board.size == plan.tasks.size
+    and history.start.size == history.board.size == plan.tasks.size
     and (every index, project in @projects { project.tells(plan, history, index) })
     and @inspections.size == history.inspections.size
     and every index, held in @inspections { held.tells(plan, history.inspections[index]) }
@@ -120,15 +120,60 @@ pub spec fn Report.tells_tasks(self, plan: Plan, history: History) -> Bool {
 
 pub spec fn ProjectReport.tells(self, plan: Plan, history: History, project: Int) -> Bool {
   require 0 <= project < history.curves.size == plan.projects.size
-  require history.board.size == plan.tasks.size
+  require history.start.size == history.board.size == plan.tasks.size
 
   @id == plan.projects[project].id
     and @total_hours == plan.tasks.filter(task => task.project == project).sum(task => task.hours)
     and @reported_hours == history.curves[project].reported_hours
     and @true_hours == history.curves[project].true_hours
-    and is_finish(@reported_finish, history.first_day, @reported_hours, @total_hours)
-    and is_finish(@true_finish, history.first_day, @true_hours, @total_hours)
+    and (if is_all_finished(plan, history.start, project) {
+      is_latest_finish(@reported_finish, plan, history.start, project)
+    } else {
+      is_finish(@reported_finish, history.first_day, @reported_hours, @total_hours)
+    })
+    and (if is_all_finished(plan, history.start, project) and @true_hours.first() == @total_hours {
+      is_latest_finish(@true_finish, plan, history.start, project)
+    } else {
+      is_finish(@true_finish, history.first_day, @true_hours, @total_hours)
+    })
     and is_acceptance(plan, history, project, @accepted)
+}
+
+spec fn are_tasks_of(plan: Plan, project: Int, tasks: [Size]) -> Bool {
+  (every i in tasks { i < plan.tasks.size and plan.tasks[i].project == project })
+    and every i, task in plan.tasks {
+      if task.project == project { tasks.has(i) }
+    }
+}
+
+pub spec fn has_tasks(plan: Plan, project: Int) -> Bool {
+  any task in plan.tasks { task.project == project }
+}
+
+// The project has tasks, and each is finished or accepted.
+pub spec fn is_all_finished(plan: Plan, board: [Progress], project: Int) -> Bool {
+  require board.size == plan.tasks.size
+
+  has_tasks(plan, project) and every i, task in plan.tasks {
+    if task.project == project { board[i].stage is not :unfinished }
+  }
+}
+
+// It's the day on which the last of the project's tasks got all of its hours.
+pub spec fn is_latest_finish(finish: Date?, plan: Plan, board: [Progress], project: Int) -> Bool {
+  require board.size == plan.tasks.size
+
+  date = finish else return false
+  (every i, task in plan.tasks {
+    if task.project == project { finish_of(board[i]) is some(on) and on <= date }
+  }) and any i, task in plan.tasks { task.project == project and finish_of(board[i]) == date }
+}
+
+pub spec fn finish_of(progress: Progress) -> Date? {
+  match progress.stage {
+    :unfinished => none
+    :finished(on) | :accepted(on, _) => on
+  }
 }
 
 // It's the first day on which the curve reaches the total, or none if it never does.
@@ -149,7 +194,7 @@ pub spec fn is_acceptance(plan: Plan, history: History, project: Int, accepted: 
   (every i, task in plan.tasks {
     if task.project == project { history.board[i].stage is :accepted(_, on) and on <= date }
   })
-    and (date == history.first_day or any i, task in plan.tasks {
+    and ((date == history.first_day and not has_tasks(plan, project)) or any i, task in plan.tasks {
       task.project == project and history.board[i].stage is :accepted(_, on) and on == date
     })
 }
@@ -230,6 +275,7 @@ pub spec fn ProjectReport.is_cautious(self) -> Bool {
 
 pub proof fn projects_are_cautious(plan: Plan, defects: Defects, history: History, report: Report) {
   require history.is_run_with(plan, defects), report.tells(plan, history)
+  require is_earlier_than(history.start, history.first_day)
   require simulation.are_curves_of(plan, defects, history.curves, history.diary)
   require every curve in history.curves {
     simulation.is_never_taken_back(curve.true_hours, curve.reported_hours)

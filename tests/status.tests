@@ -101,6 +101,41 @@ test "hours to redo from before the run make the next task wait for rework" {
     == Status { hours_done: 80, inspections: 2, finished_on: on("08-10"), accepted_on: on("09-07") }
 }
 
+fn accepted_walls() -> Status {
+  Status { hours_done: 120, inspections: 1, finished_on: on("07-12"), accepted_on: on("07-12") }
+}
+
+test "an overdue inspection is held once the site is open, and reopens accepted work" {
+  played = simulate(under_way("07-23", finished_slab(), accepted_walls()))
+  expect slab_inspections(played)[0] == "2027-07-25 failed: slab -80, walls -120"
+  expect played.projects[0].reported_hours[..4] == [200, 200, 0, 5]
+  expect played.projects[0].true_hours[..4] == [0, 0, 0, 5]
+  expect dates(played) == ["07-12", "09-06", "09-13"]
+}
+
+test "a finish that was reported before the run stands, even if it fails on the first evening" {
+  played = simulate(under_way("07-25", finished_slab(), accepted_walls()))
+  expect dates(played) == ["07-12", "09-06", "09-13"]
+}
+
+test "sound work was truly finished before the run, though it's only accepted during it" {
+  played =
+    simulate(under_way("07-23", Status { ..finished_slab(), inspections: 1 }, accepted_walls()))
+  expect dates(played) == ["07-12", "07-12", "07-25"]
+}
+
+test "if everything is already accepted, just the first day is played" {
+  slab = Status { ..finished_slab(), accepted_on: on("07-19") }
+  played = simulate(under_way("08-01", slab, accepted_walls()))
+  expect played.is_complete and played.last_day == on("08-01") and played.inspections.is_empty()
+  expect played.projects[0].reported_hours == [200] and played.projects[0].true_hours == [200]
+  expect dates(played) == ["07-12", "07-12", "07-19"]
+  expect played.tasks.map(told => told.status) == [slab, accepted_walls()]
+
+  empty = played.projects[1]
+  expect [empty.reported_finish, empty.true_finish, empty.accepted].all(day => day == on("08-01"))
+}
+
 fn refusal(input: Portfolio) -> Text? {
   _ = simulate(input) catch problem { return "{problem}" }
   none
