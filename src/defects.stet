@@ -47,27 +47,21 @@ pub fn Defects.is_faulty(self, task: Size, inspections_so_far: Int) -> Bool {
   rng.float() < lottery.chance
 }
 
-// Returns the hours of each task that no inspection will ever send back.
-pub fn Defects.true_hours(self, plan: Plan, board: [Progress]) -> List<Int> {
-  proved require board.size == plan.tasks.size, @covers(plan)
+// Returns the hours of each task that no inspection will ever send back. The caller keeps each
+// task's next draw in `would_fail`, since making them all every day would slow a run by a fifth.
+pub fn Defects.true_hours(self, plan: Plan, board: [Progress], would_fail: [Bool]) -> List<Int> {
+  proved require board.size == plan.tasks.size, @covers(plan), @are_next_draws(board, would_fail)
   claim result.size == board.size
   claim every task, hours in result { hours <= board[task].hours_done }
   claim every task, hours in result { hours == @lasting_hours(plan, board, task) }
 
-  is_doomed = plan.downstream(task => @is_hiding_in(plan, board, task))
+  // This includes work that hasn't begun, since a status can put other work on top of it.
+  is_doomed = plan.downstream(task => would_fail[task] and not board[task].is_accepted())
   proof marks_are_doomed(plan, self, board, is_doomed, plan.tasks.size)
   List.filled_by(plan.tasks.size, task => {
     hours_done = board[task].hours_done
     if is_doomed[task] { min(hours_done, plan.tasks[task].safe_hours) } else { hours_done }
   })
-}
-
-// A defect lies in the hours that a failed inspection would send back.
-fn Defects.is_hiding_in(self, plan: Plan, board: [Progress], task: Size) -> Bool {
-  progress = board[task]
-  not progress.is_accepted()
-    and progress.hours_done > plan.tasks[task].safe_hours
-    and @is_faulty(task, progress.inspections)
 }
 
 // A fixed hash, so that a seed means the same in every build.

@@ -2,7 +2,7 @@
 
 part of defects
 
-// The task has a defect that no inspector has found yet, or is built on one that has.
+// The task will fail its next inspection, or is built on one that will.
 pub spec fn Defects.dooms(self, plan: Plan, board: [Progress], task: Size) -> Bool {
   require @covers(plan), task < plan.tasks.size == board.size
   decreases task
@@ -14,9 +14,12 @@ pub spec fn Defects.dooms(self, plan: Plan, board: [Progress], task: Size) -> Bo
 pub spec fn Defects.lurks_in(self, plan: Plan, board: [Progress], task: Size) -> Bool {
   require @covers(plan), task < plan.tasks.size == board.size
 
-  board[task].stage is not :accepted(_, _)
-    and board[task].hours_done > plan.tasks[task].safe_hours
-    and @is_faulty(task, board[task].inspections)
+  board[task].stage is not :accepted(_, _) and @is_faulty(task, board[task].inspections)
+}
+
+pub spec fn Defects.are_next_draws(self, board: [Progress], would_fail: [Bool]) -> Bool {
+  would_fail.size == board.size == @lotteries.size
+    and every task, progress in board { would_fail[task] == @is_faulty(task, progress.inspections) }
 }
 
 // A task's true progress. A doomed task keeps the hours that no inspection sends back.

@@ -49,6 +49,8 @@ pub fn play(
   claim every curve in result.curves { is_never_taken_back(curve.true_hours, curve.reported_hours) }
 
   var board = copy start
+  var would_fail =
+    List.filled_by(start.size, task => defects.is_faulty(task, start[task].inspections))
   var timelines = List.filled(plan.tasks.size, Timeline())
   var curves = List.filled(plan.projects.size, Curve {})
   var inspections = List<Inspection>(), date = first_day
@@ -59,6 +61,7 @@ pub fn play(
     invariant time.days_between(date, last_day) >= 0
     invariant is_diary(plan, start, first_day, diary) and are_timelines_of(timelines, diary)
     invariant if diary.last() is some(entry) { board == entry.evening } else { board == start }
+    invariant defects.are_next_draws(board, would_fail)
     invariant are_curves_of(plan, defects, curves, diary)
     invariant inspections == diary.flat_map(entry => entry.inspections)
     invariant every entry in diary {
@@ -69,7 +72,8 @@ pub fn play(
     spec diary = diary + [news.entry]
     inspections.extend(news.inspections)
     extend_timelines(news.activities, edit timelines)
-    true_hours = defects.true_hours(plan, board)
+    redraw(defects, board, news.inspections, edit would_fail)
+    true_hours = defects.true_hours(plan, board, would_fail)
     prove true_hours == true_by_task(plan, defects, board)
     extend_curves(plan, board, true_hours, edit curves)
     if date == last_day or board.all(progress => progress.is_accepted()) { break }
@@ -129,6 +133,14 @@ fn work(plan: Plan, edit board: [Progress], day: Day) -> List<Activity> {
   }
 
   activities
+}
+
+// A task's next draw only changes when it's inspected.
+fn redraw(defects: Defects, board: [Progress], held: [Inspection], edit would_fail: [Bool]) {
+  for one in held {
+    task = one.verdict.task
+    would_fail[task] = defects.is_faulty(task, board[task].inspections)
+  }
 }
 
 fn extend_timelines(activities: [Activity], edit timelines: [Timeline]) {

@@ -19,7 +19,6 @@ pub proof fn true_progress_is_kept(
 
   if day < later {
     true_progress_is_kept(plan, defects, run, task, day, later - 1)
-    mornings_are_grounded(plan, run, later)
     day_keeps_true_progress(plan, defects, run.diary[later], task)
   }
 }
@@ -44,48 +43,14 @@ pub proof fn the_rest_is_sent_back(
 
   if day + 1 < run.diary.size {
     the_rest_is_sent_back(plan, defects, run, task, day + 1)
-    mornings_are_grounded(plan, run, day + 1)
     day_keeps_true_progress(plan, defects, run.diary[day + 1], task)
   } else {
     nothing_dooms_accepted_work(plan, defects, run.board, task)
   }
 }
 
-// Work that could be sent back always stands on finished work. So no new defect can get under it.
-spec fn is_grounded(plan: Plan, board: [Progress]) -> Bool {
-  board.size == plan.tasks.size and every i, task in plan.tasks {
-    if board[i].hours_done > task.safe_hours {
-      every prerequisite in task.prerequisites { board[prerequisite].stage is not :unfinished }
-    }
-  }
-}
-
-proof fn mornings_are_grounded(plan: Plan, run: History, day: Int) {
-  require run.is_run_of(plan), 0 <= day < run.diary.size
-  claim is_grounded(plan, run.diary[day].morning)
-  decreases day
-
-  if day > 0 {
-    mornings_are_grounded(plan, run, day - 1)
-    day_keeps_work_grounded(plan, run.diary[day - 1])
-  }
-}
-
-proof fn day_keeps_work_grounded(plan: Plan, entry: Entry) {
-  require entry.is_lawful(plan), is_grounded(plan, entry.morning)
-  claim is_grounded(plan, entry.evening)
-
-  prove every i, task in plan.tasks {
-    if entry.evening[i].hours_done > task.safe_hours {
-      every below in task.prerequisites { not is_undermined(plan, entry.verdicts, below) }
-    }
-  } by {
-    failures_spread(plan, entry.verdicts, i)
-  }
-}
-
 proof fn day_keeps_true_progress(plan: Plan, defects: Defects, entry: Entry, task: Size) {
-  require entry.is_lawful(plan), entry.is_fair(plan, defects), is_grounded(plan, entry.morning)
+  require entry.is_lawful(plan), entry.is_fair(plan, defects)
   require task < plan.tasks.size
 
   spec before = defects.lasting_hours(plan, entry.morning, task)
@@ -93,16 +58,13 @@ proof fn day_keeps_true_progress(plan: Plan, defects: Defects, entry: Entry, tas
   claim before <= after
   claim if before < entry.morning[task].hours_done { before == after }
 
-  if entry.morning[task].hours_done > plan.tasks[task].safe_hours {
-    work_keeps_doom(plan, defects, entry, task)
-  }
-
+  work_keeps_doom(plan, defects, entry, task)
   inspections_find_doom(plan, defects, entry, task)
 }
 
 proof fn work_keeps_doom(plan: Plan, defects: Defects, entry: Entry, task: Size) {
-  require entry.is_lawful(plan), defects.covers(plan), is_grounded(plan, entry.morning)
-  require task < plan.tasks.size, entry.morning[task].hours_done > plan.tasks[task].safe_hours
+  require entry.is_lawful(plan), defects.covers(plan)
+  require task < plan.tasks.size
   claim defects.dooms(plan, entry.afternoon, task) == defects.dooms(plan, entry.morning, task)
   decreases task
 

@@ -136,6 +136,41 @@ test "if everything is already accepted, just the first day is played" {
   expect [empty.reported_finish, empty.true_finish, empty.accepted].all(day => day == on("08-01"))
 }
 
+fn walls_before_slab() -> Portfolio {
+  var input = under_way("06-06", none, Status { hours_done: 40 })
+  input.tasks[0].rework_hours = 8
+  input
+}
+
+test "work ahead of a faulty prerequisite isn't true progress, even before that has begun" {
+  played = simulate(walls_before_slab())
+  project = played.projects[0]
+  expect played.tasks[1].waiting_days.get("prerequisite") == 16
+  expect project.reported_hours[..2] == [48, 56]
+  expect project.true_hours[..2] == [8, 16] and project.true_hours.is_sorted()
+  expect slab_inspections(played)[0] == "2027-07-19 failed: slab -8, walls -120"
+  expect dates(played)[..2] == ["07-05", "08-11"]
+}
+
+test "work ahead of a sound prerequisite is true progress" {
+  var input = walls_before_slab()
+  input.tasks[0].defect_chance = 0.0
+  played = simulate(input)
+  expect played.projects[0].true_hours[..2] == [48, 56]
+  expect dates(played)[..2] == ["07-05", "07-05"]
+}
+
+test "work that was finished out of order is inspected and built on, and falls with what's below" {
+  var input = under_way("06-06", none, Status { hours_done: 120, finished_on: on("06-01") })
+  for edit listed in input.tasks { listed.earliest_start = on("06-13") }
+  input.tasks.push(task("roof", 8, ["walls"]))
+  played = simulate(input)
+  expect played.inspections[..2].map(held => "{held.date} {held.task} {held.is_passed}")
+    == ["2027-06-06 roof true", "2027-06-06 walls true"]
+  expect played.projects[0].reported_hours[0] == 128 and played.projects[0].true_hours[0] == 0
+  expect slab_inspections(played)[0].ends_with("failed: slab -80, walls -120, roof -8")
+}
+
 fn refusal(input: Portfolio) -> Text? {
   _ = simulate(input) catch problem { return "{problem}" }
   none
