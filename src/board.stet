@@ -2,13 +2,17 @@
 
 part board_rules
 
-import time { Date }
+import time { Date, DayNumber }
 import ./calendar { DayHours }
 import ./plan { Plan, Task }
 import ./portfolio { Portfolio, Status }
 
-// A finished task is waiting for its inspection, and an accepted one has passed it.
-pub type Stage = unfinished | finished(on: Date) | accepted(finished_on: Date, on: Date)
+// A finished task is waiting for its inspection, and an accepted one has passed it. A day's number
+// is a third of a Date's size, which matters since every day goes over the board several times.
+pub type Stage =
+  | unfinished
+  | finished(on: DayNumber)
+  | accepted(finished_on: DayNumber, on: DayNumber)
 
 pub data Progress {
   stage: Stage = :unfinished,
@@ -34,8 +38,8 @@ fn Progress.new(status: Status) -> Progress {
   Progress {
     stage: match (status.finished_on, status.accepted_on) {
       (none, _) => :unfinished
-      (some(finished_on), none) => :finished(finished_on)
-      (some(finished_on), some(accepted_on)) => :accepted(finished_on, accepted_on)
+      (some(finished), none) => :finished(finished.day_number())
+      (some(finished), some(accepted)) => :accepted(finished.day_number(), accepted.day_number())
     },
     hours_done: status.hours_done,
     hours_to_redo: status.hours_to_redo,
@@ -48,12 +52,12 @@ pub fn Progress.add_work(edit self, task: Task, hours: DayHours, date: Date) {
 
   @hours_done += hours
   @hours_to_redo -= min(@hours_to_redo, hours)
-  if @hours_done == task.hours { @stage = :finished(date) }
+  if @hours_done == task.hours { @stage = :finished(date.day_number()) }
 }
 
 pub fn Progress.accept(edit self, date: Date) {
   :finished(finished_on) = @stage else panic("only finished work is inspected")
-  @stage = :accepted(finished_on, date)
+  @stage = :accepted(finished_on, date.day_number())
 }
 
 pub fn Progress.is_accepted(self) -> Bool { @stage is :accepted(_, _) }
@@ -69,8 +73,12 @@ pub fn Progress.status(self) -> Status {
 
   match @stage {
     :unfinished => counts
-    :finished(finished_on) => Status { ..counts, finished_on }
-    :accepted(finished_on, accepted_on) => Status { ..counts, finished_on, accepted_on }
+    :finished(on) => Status { ..counts, finished_on: Date.from_day_number(on) }
+    :accepted(finished_on, on) => Status {
+      ..counts,
+      finished_on: Date.from_day_number(finished_on),
+      accepted_on: Date.from_day_number(on),
+    }
   }
 }
 

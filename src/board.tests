@@ -2,7 +2,7 @@ import ./samples { date, in_clinic, portfolio_of, task }
 
 fn all_finished(plan: Plan) -> List<Progress> {
   plan.tasks.map(planned => Progress {
-    stage: :finished(date("2027-01-03")),
+    stage: :finished(date("2027-01-03").day_number()),
     hours_done: planned.hours,
   })
 }

@@ -21,11 +21,16 @@ pub spec fn Progress.is_told_by(self, status: Status) -> Bool {
   status.hours_done == @hours_done
     and status.hours_to_redo == @hours_to_redo
     and status.inspections == @inspections
-    and match @stage {
-      :unfinished => status.finished_on is none and status.accepted_on is none
-      :finished(on) => status.finished_on == on and status.accepted_on is none
-      :accepted(finished_on, on) => status.finished_on == finished_on and status.accepted_on == on
-    }
+    and status.finished_on == @finished_on()
+    and status.accepted_on == @accepted_on()
+}
+
+pub spec fn Progress.finished_on(self) -> Date? {
+  if @stage is :finished(on) | :accepted(on, _) { Date.from_day_number(on) } else { none }
+}
+
+pub spec fn Progress.accepted_on(self) -> Date? {
+  if @stage is :accepted(_, on) { Date.from_day_number(on) } else { none }
 }
 
 // Each task stands where the caller said, or hasn't begun if the caller said nothing.
@@ -41,19 +46,16 @@ pub spec fn is_earlier_than(board: [Progress], date: Date) -> Bool {
   every progress in board {
     match progress.stage {
       :unfinished => true
-      :finished(on) => on < date
-      :accepted(finished_on, on) => finished_on <= on < date
+      :finished(on) => on < date.day_number()
+      :accepted(finished_on, on) => finished_on <= on < date.day_number()
     }
   }
 }
 
 pub spec fn has_no_date_before(board: [Progress], year: Int) -> Bool {
   every progress in board {
-    match progress.stage {
-      :unfinished => true
-      :finished(on) => on.year >= year
-      :accepted(finished_on, on) => finished_on.year >= year and on.year >= year
-    }
+    (if progress.finished_on() is some(on) { on.year >= year })
+      and if progress.accepted_on() is some(on) { on.year >= year }
   }
 }
 
@@ -67,7 +69,8 @@ pub spec fn is_advanced(
 ) -> Bool {
   after.hours_done == before.hours_done + hours
     and after.peak_hours() == max(before.peak_hours(), after.hours_done)
-    and after.stage == (if after.hours_done == task.hours { :finished(date) } else { before.stage })
+    and after.stage
+      == (if after.hours_done == task.hours { :finished(date.day_number()) } else { before.stage })
     and after.inspections == before.inspections
 }
 

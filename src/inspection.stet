@@ -37,7 +37,7 @@ pub fn verdicts(plan: Plan, board: [Progress], day: Day, defects: Defects) -> Li
 // An inspector comes once the delay is over, on the first day that the site is open.
 fn is_due(plan: Plan, progress: Progress, day: Day, task: Size) -> Bool {
   progress.stage is :finished(finished_on)
-    and time.days_between(finished_on, day.date) >= plan.tasks[task].inspection_delay_days
+    and day.date.day_number() - finished_on >= plan.tasks[task].inspection_delay_days
     and day.site_hours(plan, plan.tasks[task]) > 0
 }
 

@@ -39,7 +39,7 @@ pub spec fn falls_due(plan: Plan, progress: Progress, day: Day, index: Size) -> 
 
   task = plan.tasks[index]
   progress.stage is :finished(finished_on)
-    and finished_on.day_number() + task.inspection_delay_days <= day.date.day_number()
+    and finished_on + task.inspection_delay_days <= day.date.day_number()
     and day.calendar_hours[plan.projects[task.project].calendar] > 0
 }
 
@@ -73,7 +73,7 @@ pub spec fn is_settled(
         after[i].hours_done == before[i].hours_done
           and after[i].hours_to_redo == before[i].hours_to_redo
           and if is_inspected(found, i) {
-            before[i].stage is :finished(on) and after[i].stage == :accepted(on, date)
+            before[i].stage is :finished(on) and after[i].stage == :accepted(on, date.day_number())
           } else {
             after[i].stage == before[i].stage
           }

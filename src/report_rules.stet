@@ -165,15 +165,8 @@ pub spec fn is_latest_finish(finish: Date?, plan: Plan, board: [Progress], proje
 
   date = finish else return false
   (every i, task in plan.tasks {
-    if task.project == project { finish_of(board[i]) is some(on) and on <= date }
-  }) and any i, task in plan.tasks { task.project == project and finish_of(board[i]) == date }
-}
-
-pub spec fn finish_of(progress: Progress) -> Date? {
-  match progress.stage {
-    :unfinished => none
-    :finished(on) | :accepted(on, _) => on
-  }
+    if task.project == project { board[i].finished_on() is some(on) and on <= date }
+  }) and any i, task in plan.tasks { task.project == project and board[i].finished_on() == date }
 }
 
 // It's the first day on which the curve reaches the total, or none if it never does.
@@ -192,10 +185,10 @@ pub spec fn is_acceptance(plan: Plan, history: History, project: Int, accepted: 
   }
 
   (every i, task in plan.tasks {
-    if task.project == project { history.board[i].stage is :accepted(_, on) and on <= date }
+    if task.project == project { history.board[i].accepted_on() is some(on) and on <= date }
   })
     and ((date == history.first_day and not has_tasks(plan, project)) or any i, task in plan.tasks {
-      task.project == project and history.board[i].stage is :accepted(_, on) and on == date
+      task.project == project and history.board[i].accepted_on() == date
     })
 }
 
