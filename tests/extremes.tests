@@ -4,7 +4,7 @@
 import time { Date }
 import /crewsim { simulate }
 import /src/calendar { Limit }
-import /src/portfolio { Portfolio }
+import /src/portfolio { Portfolio, Status }
 import /src/report { Period, Report }
 import ./generator { random_portfolio }
 
@@ -23,6 +23,10 @@ fn postponed(take input: Portfolio, days: Int) -> Portfolio {
 
   for edit task in input.tasks {
     task.earliest_start = task.earliest_start.map(start => later(start, days))
+    if edit task.status is some(status) {
+      status.finished_on = status.finished_on.map(on => later(on, days))
+      status.accepted_on = status.accepted_on.map(on => later(on, days))
+    }
   }
 
   Portfolio {
@@ -50,6 +54,8 @@ test "the most hours that are allowed can be played and reported" (seed: u64) {
   var input = random_portfolio(seed)
   if input.tasks.is_empty() { return }
   input.tasks[0].hours += Int.max_value() - input.tasks.sum(task => task.hours)
+  input.tasks[0].status =
+    each(none, Status { hours_done: input.tasks[0].hours - 10_000, hours_to_redo: 10_000 })
   played = simulate(input)
   expect played.projects.sum(project => project.total_hours) == Int.max_value()
   expect not played.is_complete and played.last_day == input.last_day

@@ -1,9 +1,9 @@
-// Makes small, crowded portfolios in which every cause of waiting comes up.
+// Makes small, crowded portfolios in which every cause of waiting comes up. Half are under way.
 
 import random { Rng }
 import time { Date }
 import /src/calendar { Calendar, HotSeason, Limit, MonthDay, Week }
-import /src/portfolio { Crew, Portfolio, Project, Task }
+import /src/portfolio { Crew, Portfolio, Project, Status, Task }
 
 pub fn random_portfolio(seed: u64) -> Portfolio {
   var rng = random.new(seed)
@@ -33,7 +33,22 @@ pub fn random_portfolio(seed: u64) -> Portfolio {
   }
 
   last_day = later(first_day, if rng.chance(0.2) { rng.below(30) } else { 250 })
-  Portfolio { seed: rng.next(), first_day, last_day, hot_season, calendars, crews, projects, tasks }
+  var input = Portfolio {
+    seed: rng.next(),
+    first_day,
+    last_day,
+    hot_season,
+    calendars,
+    crews,
+    projects,
+    tasks,
+  }
+
+  if rng.chance(0.5) {
+    for edit task in input.tasks { task.status = random_status(edit rng, task.hours, first_day) }
+  }
+
+  input
 }
 
 fn random_calendar(edit rng: Rng, id: Str, first_day: Date) -> Calendar {
@@ -70,6 +85,25 @@ fn random_task(edit rng: Rng, number: Int, trade_count: Int, first_day: Date) ->
     inspection_delay_days: rng.below(9),
     defect_chance: [0.0, 0.3, 0.5][rng.below(3)],
     rework_hours: if rng.chance(0.5) { rng.between(1, hours) } else { none },
+  }
+}
+
+// It takes no notice of prerequisites, calendars or the earliest start.
+fn random_status(edit rng: Rng, hours: Int, first_day: Date) -> Status? {
+  if rng.chance(0.25) { return none }
+  inspections = rng.below(3)
+  if rng.chance(0.4) {
+    hours_done = rng.below(hours)
+    hours_to_redo = if rng.chance(0.5) { rng.between(1, hours - hours_done) } else { 0 }
+    return Status { hours_done, hours_to_redo, inspections }
+  }
+
+  days_ago = rng.between(1, 12)
+  Status {
+    hours_done: hours,
+    inspections,
+    finished_on: later(first_day, -days_ago),
+    accepted_on: if rng.chance(0.5) { later(first_day, -rng.between(1, days_ago)) } else { none },
   }
 }
 

@@ -11,13 +11,26 @@ import ./generator { random_portfolio }
 
 data Job {
   task: Task,
-  done: Int = 0,
-  most_done: Int = 0,
-  finished_on: Date? = none,
-  accepted_on: Date? = none,
+  given: Status,
+  done: Int,
+  most_done: Int,
+  finished_on: Date?,
+  accepted_on: Date?,
   // One period for each day.
   days: List<Period> = [],
   done_by_day: List<Int> = [],
+}
+
+fn Job.new(task: Task) -> Job {
+  given = task.status else Status {}
+  Job {
+    task,
+    given,
+    done: given.hours_done,
+    most_done: given.hours_done + given.hours_to_redo,
+    finished_on: given.finished_on,
+    accepted_on: given.accepted_on,
+  }
 }
 
 data Model { input: Portfolio, jobs: Map<Text, Job>, inspections: List<InspectionReport> = [] }
@@ -154,7 +167,7 @@ fn Model.inspect(edit self, ranked: [Task], date: Date, told: [InspectionReport]
 }
 
 fn modeled(input: Portfolio, told: [InspectionReport]) -> Model {
-  var model = Model { input, jobs: Map.of(input.tasks, task => (task.id, Job { task })) }
+  var model = Model { input, jobs: Map.of(input.tasks, task => (task.id, Job(task))) }
   ranked = input.tasks.sorted_by(task => (-urgency(input, task), -chain_hours(input, task)))
   for date in input.first_day.through(input.last_day) {
     model.work(ranked, date)
@@ -173,7 +186,7 @@ fn expect_same_tasks(played: Report, model: Model) {
     expect task.status == Status {
       hours_done: job.done,
       hours_to_redo: job.most_done - job.done,
-      inspections: model.inspections.count(held => held.task == task.id),
+      inspections: job.given.inspections + model.inspections.count(held => held.task == task.id),
       finished_on: job.finished_on,
       accepted_on: job.accepted_on,
     }
@@ -199,7 +212,10 @@ fn expect_same_projects(played: Report, model: Model) {
     total = jobs.sum(job => job.task.hours)
     reported = List.filled_by(dates.size, day => jobs.sum(job => job.done_by_day[day]))
     expect project.total_hours == total and project.reported_hours == reported
-    expect project.reported_finish == reported.find(total).map(day => dates[day])
+
+    finishes = jobs.filter_map(job => job.given.finished_on)
+    past_finish = if finishes.size == jobs.size { finishes.max() } else { none }
+    expect project.reported_finish == (past_finish else reported.find(total).map(day => dates[day]))
 
     accepted = jobs.filter_map(job => job.accepted_on)
     latest = accepted.max() else played.first_day
@@ -212,7 +228,15 @@ fn expect_same_projects(played: Report, model: Model) {
       }))
 
       expect project.true_hours == lasting
-      expect project.true_finish == lasting.find(total).map(day => dates[day])
+      is_sent_back = model.inspections.any(held => {
+        held.reopened.any(loss => jobs.any(job => job.task.id == loss.task))
+      })
+
+      if past_finish is some(finish) and not is_sent_back {
+        expect project.true_finish == finish
+      } else {
+        expect project.true_finish == lasting.find(total).map(day => dates[day])
+      }
     }
   }
 }
@@ -235,4 +259,13 @@ test "the generated portfolios reach every cause, long chains of rework and both
 
   expect reports.any(played => played.inspections.any(held => held.reopened.size >= 4))
   expect 20 <= reports.count(played => played.is_complete) < 40
+}
+
+test "the generated portfolios have projects that start out finished, both soundly and not" {
+  early = List.filled_by(80, seed => simulate(random_portfolio(u64(seed)))).flat_map(played => {
+    played.projects.filter(project => project.reported_finish is some(on) and on < played.first_day)
+  })
+
+  expect early.count(project => project.true_finish == project.reported_finish) >= 3
+  expect early.count(project => project.true_finish != project.reported_finish) >= 3
 }

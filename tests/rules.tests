@@ -2,7 +2,7 @@
 
 import time { Date }
 import /crewsim { simulate }
-import /src/portfolio { Portfolio }
+import /src/portfolio { Portfolio, Status }
 import /src/report { Period, Report, TaskReport }
 import ./generator { random_portfolio }
 
@@ -38,6 +38,10 @@ test "two seeds give the same days until an inspection tells them apart" (seed: 
         != two.inspections.filter(held => held.date == date) {
       break
     }
+
+    if date == one.last_day {
+      expect one.tasks.map(task => task.status) == two.tasks.map(task => task.status)
+    }
   }
 }
 
@@ -51,10 +55,12 @@ test "true progress never falls, and is never ahead of reported progress" (seed:
 }
 
 test "every hour worked is either still reported or was sent back" (seed: u64) {
-  played = simulate(random_portfolio(seed))
+  input = random_portfolio(seed)
+  played = simulate(input)
+  given = input.tasks.sum(task => task.status?.hours_done else 0)
   lost = played.inspections.sum(held => held.reopened.sum(loss => loss.hours_lost))
   standing = played.projects.sum(project => project.reported_hours.last() else panic("no days"))
-  expect played.tasks.sum(task => task.hours_worked) == standing + lost
+  expect given + played.tasks.sum(task => task.hours_worked) == standing + lost
 }
 
 test "stopping early doesn't change the days that were played" (seed: u64, cut: u8) {
@@ -68,4 +74,41 @@ test "stopping early doesn't change the days that were played" (seed: u64, cut: 
     expect project.true_hours == whole.projects[index].true_hours[..day + 1]
     expect project.reported_hours == whole.projects[index].reported_hours[..day + 1]
   }
+}
+
+fn resumed(take input: Portfolio, stopped: Report) -> Portfolio {
+  input.first_day = stopped.last_day.plus_days(1) else panic("it's near 2027")
+  for index, task in stopped.tasks { input.tasks[index].status = task.status }
+  input
+}
+
+test "a run that's stopped and resumed is the same as an unbroken one" (seed: u64, cut: u8) {
+  input = random_portfolio(seed)
+  whole = simulate(input)
+  dates = whole.first_day.through(whole.last_day)
+  if dates.size == 1 { return }
+  first = simulate(Portfolio { ..input, last_day: dates[cut % (dates.size - 1)] })
+  second = simulate(resumed(input, first))
+  expect second.last_day == whole.last_day and second.is_complete == whole.is_complete
+  expect first.inspections + second.inspections == whole.inspections
+  expect second.tasks.map(task => task.status) == whole.tasks.map(task => task.status)
+  for date in dates {
+    part = if date <= first.last_day { first } else { second }
+    expect every_task_on(part, date) == every_task_on(whole, date)
+  }
+
+  for index, project in whole.projects {
+    (before, after) = (first.projects[index], second.projects[index])
+    expect before.reported_hours + after.reported_hours == project.reported_hours
+    expect before.true_hours + after.true_hours == project.true_hours
+    expect after.accepted == project.accepted or project.total_hours == 0
+    expect after.true_finish == project.true_finish or project.total_hours == 0
+  }
+}
+
+test "an empty status is the same as none" (seed: u64) {
+  input = random_portfolio(seed)
+  var filled = copy input
+  for edit task in filled.tasks { task.status = task.status else Status {} }
+  expect simulate(filled) == simulate(input)
 }
