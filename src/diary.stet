@@ -72,6 +72,7 @@ pub spec fn are_timelines_of(timelines: [Timeline], diary: [Entry]) -> Bool {
 pub spec fn History.is_run_of(self, plan: Plan) -> Bool {
   @diary.size == time.days_between(@first_day, @last_day) + 1
     and @diary.size > 0
+    and @start.size == plan.tasks.size
     and is_diary(plan, @start, @first_day, @diary)
     and @board == @diary[@diary.size - 1].evening
     and @timelines.size == plan.tasks.size

@@ -129,14 +129,13 @@ fn project_report(plan: Plan, history: History, project: Size, tasks: [Size]) ->
   total_hours = plan.tasks.sum(task => if task.project == project { task.hours } else { 0 })
   var reported_finish = curve.reported_hours.find(total_hours).map(day => date_of(history, day))
   var true_finish = curve.true_hours.find(total_hours).map(day => date_of(history, day))
-  if latest(tasks.map(task => history.start[task].status().finished_on)) is some(before_the_run) {
+  if past_finish(plan, history, project, tasks) is some(before_the_run) {
     reported_finish = before_the_run
 
     // No crew can have added to it on the first day, so it's true then just if it already was.
     if true_finish == history.first_day { true_finish = before_the_run }
   }
 
-  acceptances = tasks.map(task => history.board[task].status().accepted_on)
   ProjectReport {
     id: plan.projects[project].id,
     total_hours,
@@ -144,8 +143,25 @@ fn project_report(plan: Plan, history: History, project: Size, tasks: [Size]) ->
     true_hours: curve.true_hours,
     reported_finish,
     true_finish,
-    accepted: if tasks.is_empty() { history.first_day } else { latest(acceptances) },
+    accepted: acceptance(plan, history, project, tasks),
   }
+}
+
+// When the project was finished, if all of its tasks started out that way.
+fn past_finish(plan: Plan, history: History, project: Size, tasks: [Size]) -> Date? {
+  proved require history.start.size == plan.tasks.size, are_tasks_of(plan, project, tasks)
+  claim (result is not none) == is_all_finished(plan, history.start, project)
+  claim result is none or is_latest_finish(result, plan, history.start, project)
+
+  latest(tasks.map(task => history.start[task].status().finished_on))
+}
+
+fn acceptance(plan: Plan, history: History, project: Size, tasks: [Size]) -> Date? {
+  proved require history.board.size == plan.tasks.size, are_tasks_of(plan, project, tasks)
+  claim is_acceptance(plan, history, project, result)
+
+  if tasks.is_empty() { return history.first_day }
+  latest(tasks.map(task => history.board[task].status().accepted_on))
 }
 
 fn tasks_by_project(plan: Plan) -> List<List<Size>> {
@@ -159,6 +175,11 @@ fn tasks_by_project(plan: Plan) -> List<List<Size>> {
 
 // Returns none if any date is missing, or there are none.
 fn latest(dates: [Date?]) -> Date? {
+  claim (result is none) == (dates.is_empty() or dates.has(none))
+  claim if result is some(last) {
+    dates.has(result) and every listed in dates { listed is some(date) and date <= last }
+  }
+
   var found: Date? = none
   for listed in dates {
     date = try listed

@@ -108,6 +108,10 @@ fn play_day(plan: Plan, defects: Defects, edit board: [Progress], day: Day) -> N
     and result.entry.evening == board
   claim result.entry.activities == result.activities
     and result.entry.inspections == result.inspections
+  claim every i, progress in board {
+    progress.inspections == (old board)[i].inspections
+      or any one in result.inspections { one.verdict.task == i }
+  }
 
   spec morning = board
   activities = work(plan, edit board, day)
@@ -137,6 +141,15 @@ fn work(plan: Plan, edit board: [Progress], day: Day) -> List<Activity> {
 
 // A task's next draw only changes when it's inspected.
 fn redraw(defects: Defects, board: [Progress], held: [Inspection], edit would_fail: [Bool]) {
+  proved require would_fail.size == board.size
+  claim every i, draw in would_fail {
+    if any one in held { one.verdict.task == i } {
+      draw == defects.is_faulty(i, board[i].inspections)
+    } else {
+      draw == (old would_fail)[i]
+    }
+  }
+
   for one in held {
     task = one.verdict.task
     would_fail[task] = defects.is_faulty(task, board[task].inspections)

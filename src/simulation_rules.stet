@@ -48,8 +48,9 @@ pub proof fn every_day_is_justified(plan: Plan, run: History, task: Size, day: I
   }
 }
 
-// A task's `hours_to_redo` are what it lacks of the most that it had on any day so far. So a wait
-// is only charged to rework when the blocker really has fewer hours than it once did.
+// A task's `hours_to_redo` are what it lacks of the most that it had on any day so far, or that
+// its status said it had before the run. So a wait is only charged to rework when the blocker
+// really has fewer hours than it once did.
 pub proof fn hours_to_redo_were_once_done(plan: Plan, run: History, task: Size, day: Int) {
   require run.is_run_of(plan), task < plan.tasks.size, 0 <= day < run.diary.size
 
@@ -58,9 +59,11 @@ pub proof fn hours_to_redo_were_once_done(plan: Plan, run: History, task: Size, 
     run.diary[earlier].afternoon[task].hours_done <= now.hours_done + now.hours_to_redo
   }
 
-  claim any earlier in 0..=day {
-    run.diary[earlier].afternoon[task].hours_done == now.hours_done + now.hours_to_redo
-  }
+  claim run.start[task].peak_hours() <= now.hours_done + now.hours_to_redo
+  claim run.start[task].peak_hours() == now.hours_done + now.hours_to_redo
+    or any earlier in 0..=day {
+      run.diary[earlier].afternoon[task].hours_done == now.hours_done + now.hours_to_redo
+    }
 
   decreases day
 
