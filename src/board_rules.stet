@@ -25,6 +25,12 @@ pub spec fn Progress.is_told_by(self, status: Status) -> Bool {
     and status.accepted_on == @accepted_on()
 }
 
+// So a status that's handed back puts its task just where it was.
+pub proof fn a_status_loses_nothing(reported: Progress, status: Status, resumed: Progress) {
+  require reported.is_told_by(status), resumed.is_told_by(status)
+  claim resumed == reported
+}
+
 pub spec fn Progress.finished_on(self) -> Date? {
   if @stage is :finished(on) | :accepted(on, _) { Date.from_day_number(on) } else { none }
 }

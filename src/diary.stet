@@ -31,6 +31,8 @@ pub spec fn Entry.is_lawful(self, plan: Plan) -> Bool {
     and is_settled(plan, @afternoon, @day.date, @verdicts, @evening)
     and announces(@inspections, @day.date, @verdicts)
     and shows_the_losses(plan, @afternoon, @evening, @inspections)
+    and inspection.outcomes(plan, @afternoon, @day.date, @verdicts) returns _
+    and inspection.outcomes(plan, @afternoon, @day.date, @verdicts) == @inspections
     and fits(plan, @evening)
 }
 
@@ -42,6 +44,8 @@ pub spec fn Entry.is_fair(self, plan: Plan, defects: Defects) -> Bool {
     and defects.covers(plan)
     and is_agenda(@afternoon, @verdicts)
     and inspection.is_fair(plan, @afternoon, @day, defects, @verdicts)
+    and inspection.verdicts(plan, @afternoon, @day, defects) returns _
+    and inspection.verdicts(plan, @afternoon, @day, defects) == @verdicts
 }
 
 // The days follow each other and go by the rules. The first begins with `start`, and nothing

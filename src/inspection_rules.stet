@@ -81,6 +81,14 @@ pub spec fn is_settled(
   }
 }
 
+// What `settle` returns, for claims, which can't make a call that edits the board.
+pub fn outcomes(plan: Plan, board: [Progress], date: Date, found: [Verdict]) -> List<Inspection> {
+  proved require fits(plan, board), is_agenda(board, found)
+
+  var scratch = copy board
+  settle(plan, edit scratch, date, found)
+}
+
 // Every verdict is made public that day, with later work first.
 pub spec fn announces(held: [Inspection], date: Date, found: [Verdict]) -> Bool {
   held.size == found.size and every k, inspection in held {

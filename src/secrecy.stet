@@ -26,6 +26,21 @@ pub proof fn hidden_defects_change_no_run(
   }
 }
 
+// Two runs with the same inspections end with the same board, whatever defects each still hides. So
+// the statuses tell nothing of those.
+pub proof fn statuses_keep_the_secret(plan: Plan, one: History, other: History, last_day: Date) {
+  require one.is_run_of(plan), other.is_run_of(plan), one.first_day == other.first_day
+  require one.start == other.start, one.inspections == other.inspections
+  require one.ends_on_time(last_day), other.ends_on_time(last_day)
+  claim one.board == other.board
+
+  n = one.diary.size - 1
+  days_agree(plan, one, other, last_day, n)
+  held_on_is_in_diary(plan, one.start, one.first_day, one.diary, n)
+  held_on_is_in_diary(plan, other.start, other.first_day, other.diary, n)
+  evenings_agree(plan, one.diary[n], other.diary[n])
+}
+
 pub spec fn agree_until_told_apart(one: History, other: History) -> Bool {
   one.timelines.size == other.timelines.size and every i, timeline in one.timelines {
     every n, activity in days_of(timeline.spans) {

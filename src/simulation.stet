@@ -1,6 +1,6 @@
 // Plays the days one after another, and keeps a record of them.
 
-part curve_rules, diary, secrecy, simulation_rules, true_progress
+part curve_rules, diary, resuming, secrecy, simulation_rules, true_progress
 
 import time { Date }
 import ./board { Progress, fits, is_advanced }
