@@ -15,6 +15,9 @@ import (
 	"crewsim"
 )
 
+// How many seeds the odds are taken over.
+const runs = 500
+
 func main() {
 	seed := flag.Uint64("seed", 2, "decides which work is faulty")
 	flag.Parse()
@@ -33,6 +36,9 @@ func forecast(out io.Writer, seed uint64) error {
 	printFailures(table, report)
 	printWaits(table, report)
 	if err := printOdds(table); err != nil {
+		return err
+	}
+	if err := printPromises(table); err != nil {
 		return err
 	}
 	return table.Flush()
@@ -81,7 +87,6 @@ func printWaits(out io.Writer, report *crewsim.Report) {
 
 // One seed is only one possible future, so a date to plan by has to come from many.
 func printOdds(out io.Writer) error {
-	const runs = 500
 	const unfinished crewsim.Date = "unfinished" // It sorts after every date.
 	finishes := map[string][]crewsim.Date{}
 	for seed := range uint64(runs) {
@@ -100,3 +105,28 @@ func printOdds(out io.Writer) error {
 	}
 	return nil
 }
+
+// printPromises plays on from today's statuses, to see how often each contractor keeps its word.
+func printPromises(out io.Writer) error {
+	kept := map[string]int{}
+	for seed := range uint64(runs) {
+		report, err := crewsim.Simulate(sampleUnderWay(seed))
+		if err != nil {
+			return err
+		}
+		for _, project := range report.Projects {
+			if meets(project.TrueFinish, promises[project.ID]) {
+				kept[project.ID]++
+			}
+		}
+	}
+	fmt.Fprintf(out, "\nFrom the status on %s\tPromised\tTruly finished by then\n", today)
+	for _, project := range sampleUnderWay(0).Projects {
+		share := 100 * float64(kept[project.ID]) / runs
+		fmt.Fprintf(out, "%s\t%s\tin %.1f%% of %d seeds\n", project.ID, promises[project.ID], share, runs)
+	}
+	return nil
+}
+
+// A project that never finished has an empty date, which would sort before any promise.
+func meets(finish, promised crewsim.Date) bool { return finish != "" && finish <= promised }

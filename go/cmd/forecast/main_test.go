@@ -3,7 +3,18 @@ package main
 import (
 	"log"
 	"os"
+	"testing"
+
+	"crewsim"
 )
+
+func TestPromiseIsMetOnItsDayButNotByUnfinishedWork(t *testing.T) {
+	for finish, want := range map[crewsim.Date]bool{"2027-09-29": true, "2027-09-30": true, "2027-10-01": false, "": false} {
+		if got := meets(finish, "2027-09-30"); got != want {
+			t.Errorf("a finish of %q: got %v, want %v", finish, got, want)
+		}
+	}
+}
 
 // This also pins what a seed means, so that a new build can't quietly change a saved forecast.
 func Example() {
@@ -39,4 +50,9 @@ func Example() {
 	// Riyadh hospital              2027-07-31   2027-09-06   2027-11-14
 	// Kharj school                 2027-08-17   2027-10-26   2028-01-05
 	// Diriyah clinic               2027-11-25   2028-01-18   2028-03-26
+	//
+	// From the status on 2027-07-04   Promised     Truly finished by then
+	// Riyadh hospital                 2027-09-30   in 82.4% of 500 seeds
+	// Kharj school                    2027-11-30   in 28.8% of 500 seeds
+	// Diriyah clinic                  2028-01-31   in 30.0% of 500 seeds
 }

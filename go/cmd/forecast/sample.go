@@ -67,3 +67,37 @@ func samplePortfolio(seed uint64) crewsim.Portfolio {
 	}
 	return portfolio
 }
+
+const today crewsim.Date = "2027-07-04"
+
+// What the contractors had reported by the evening before today. A task that isn't here hasn't begun.
+var statuses = map[string]crewsim.Status{
+	"Riyadh hospital/excavation":  {HoursDone: 120, Inspections: 1, FinishedOn: "2027-01-26", AcceptedOn: "2027-02-23"},
+	"Riyadh hospital/foundations": {HoursDone: 240, Inspections: 1, FinishedOn: "2027-03-14", AcceptedOn: "2027-04-11"},
+	"Riyadh hospital/frame":       {HoursDone: 400, Inspections: 1, FinishedOn: "2027-05-24", AcceptedOn: "2027-06-21"},
+	"Riyadh hospital/roof":        {HoursDone: 160, FinishedOn: "2027-06-20"},
+	"Riyadh hospital/services":    {HoursDone: 264},
+	"Kharj school/excavation":     {HoursDone: 120, Inspections: 1, FinishedOn: "2027-02-15", AcceptedOn: "2027-03-15"},
+	"Kharj school/foundations":    {HoursDone: 240, Inspections: 1, FinishedOn: "2027-06-10"},
+	"Kharj school/frame":          {HoursDone: 104},
+	"Diriyah clinic/excavation":   {HoursDone: 120, Inspections: 1, FinishedOn: "2027-03-16", AcceptedOn: "2027-04-13"},
+	"Diriyah clinic/foundations":  {HoursDone: 150, HoursToRedo: 90, Inspections: 1},
+	"Diriyah clinic/frame":        {HoursDone: 160},
+}
+
+// The day by which each contractor says that it will finish.
+var promises = map[string]crewsim.Date{
+	"Riyadh hospital": "2027-09-30",
+	"Kharj school":    "2027-11-30",
+	"Diriyah clinic":  "2028-01-31",
+}
+
+// sampleUnderWay is the same portfolio, from where it stands today.
+func sampleUnderWay(seed uint64) crewsim.Portfolio {
+	portfolio := samplePortfolio(seed)
+	portfolio.FirstDay = today
+	for i, task := range portfolio.Tasks {
+		portfolio.Tasks[i].Status = statuses[task.ID]
+	}
+	return portfolio
+}
