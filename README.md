@@ -10,7 +10,7 @@ You need Stet, Go 1.23 or later, and a C compiler for cgo.
 
     stet release --lib c crewsim.stet -o go/lib
     cd go
-    go run ./cmd/forecast    # plays three sample projects. Try -seed 3
+    go run ./cmd/forecast    # plays three sample projects, from nothing and from a status
     go test ./...
 
 To use it in your service, add `require crewsim v0.0.0` and `replace crewsim => PATH/go` to your
@@ -83,11 +83,59 @@ one is refused, even if the work would finish early. Work that can never finish 
 There's no limit on the number of tasks, and a call can't be canceled. So 1,000 tasks of the first
 kind still take 1.4 GB and 9 seconds: set `LastDay` no later than you care about.
 
+## Starting from where the work stands
+Give a task a `Status` to say where it stood on the evening before `FirstDay`. A task without one
+hasn't begun. If `portfolio` is the school above, this plays it on from 4 July:
+
+```go
+portfolio.FirstDay = "2027-07-04"
+portfolio.Tasks[0].Status = crewsim.Status{HoursDone: 80, FinishedOn: "2027-06-21"}
+portfolio.Tasks[1].Status = crewsim.Status{HoursDone: 64}
+```
+
+The slab hasn't been inspected, so it still hides its defect, and the true finish is still 31 August.
+In JSON, its task has `"status": {"hours_done": 80, "finished_on": "2027-06-21"}`.
+
+| Field | What it says | What's allowed |
+|-|-|-|
+| `hours_done` | The hours reported and not sent back | 0 to the task's hours |
+| `hours_to_redo` | Hours sent back and not yet made up | 0 to what `hours_done` leaves |
+| `inspections` | How many it has had, passed or failed | 0 to 1,000,000 |
+| `finished_on` | When it last got all of its hours | Given just when it has them all |
+| `accepted_on` | When it passed, if it stands accepted | Only with `finished_on`, and not before it |
+
+A missing number is 0, and a missing date is none. Both dates must be before `first_day`, and from
+1900 on. They needn't fit the calendars or the inspection delay, and work may be ahead of its
+prerequisites. A refusal gives the task's id and the field.
+
+Both curves count the hours from before the run, and a project whose tasks all start out finished
+can have dates before `first_day`. Periods, waiting days, hours worked, hours lost to heat and the
+list of inspections cover only the days played.
+
+Each task's report has its status on the last evening. To play on, make `FirstDay` the day after the
+report's `LastDay`, and hand the statuses back:
+
+```go
+for i, task := range report.Tasks {
+	portfolio.Tasks[i].Status = task.Status
+}
+```
+
+The one status that can't go back is one whose `inspections` the run took past 1,000,000.
+
 ## What's proved
-These hold of the whole run and its report, for every portfolio that isn't refused.
+These hold of the whole run and its report, for every portfolio that isn't refused, whatever its
+statuses.
 - **Crews.** No crew is on two tasks on the same date.
 - **Hidden defects.** Change the seed or the odds of a defect, and every task still does the same
   thing each day, up to and including the first day on which an inspection comes out differently.
+  If none does, the final statuses are the same too.
+- **Statuses.** Each task begins where its status says, and its reported status is just where it
+  stood on the last evening. The check of statuses refuses just those that the table above doesn't
+  allow, or that have a date on or after `first_day`.
+- **Resuming.** Stop an unfinished run on any evening, and play on the next day from its statuses.
+  Given the same ranking and the same draws, the two give exactly the unbroken run's days,
+  inspections, curves and final statuses.
 - **Work.** A task is only worked on when its earliest start has come and its prerequisites have all
   of their hours, by a crew of its trade, and within that day's hours for the site, the crew and
   outdoor work. It gains just the hours of its shifts, and is finished just when it has them all.
@@ -99,8 +147,9 @@ These hold of the whole run and its report, for every portfolio that isn't refus
 - **Waiting.** Each day of each task is in exactly one period, and a waiting period has one cause.
   `waiting_days` has each of those days once, under that cause.
 - **Causes.** The cause is true. A task waits for rework only if that prerequisite has fewer hours
-  than it once had, and for busy crews only if every crew of its trade that's on duty is working on
-  a task that ranks higher. Of several true causes, it's the first in go/report.go's list.
+  than it once had, in the run or by its status. It waits for busy crews only if every crew of its
+  trade that's on duty is working on a task that ranks higher. Of several true causes, it's the
+  first in go/report.go's list.
 - **Inspections.** A task is inspected just when it's finished and not yet accepted, its delay is
   over and its site is open. It fails just when it's faulty, which is never at a `defect_chance` of
   0 and always at 1. A pass accepts it, unless work under it fails on the same evening.
@@ -111,8 +160,10 @@ These hold of the whole run and its report, for every portfolio that isn't refus
 - **Progress.** A project's two curves are the totals of its tasks on each evening. True progress
   never falls, is never ahead of reported progress, and is never sent back. In a run that
   completes, every hour beyond it is in fact sent back.
-- **Dates.** Each finish is the first day on which its curve reaches the project's total, and the
-  true one is never the earlier. `accepted` is the day that the project's last task was accepted.
+- **Dates.** Each finish is the first day on which its curve reaches the project's total. But if
+  all of its tasks start out finished, the reported finish is their latest `finished_on`, and so is
+  the true one if all of their hours are true progress on the first evening. The true finish is
+  never the earlier. `accepted` is the day that the project's last task was accepted.
   Play stops on the first evening that everything stands accepted, or else on `last_day`.
 - **Limits.** No run is begun that could play more than 11,001 days, or that has a date
   before 1900. The check of dates refuses just those, and ranges that end before they begin.
@@ -125,8 +176,9 @@ The proofs start from the portfolio once it has been read from JSON, and end at 
 it's written as JSON. The rest is tested by examples, and the simulation also against a plain model
 on generated portfolios:
 - Reading and writing JSON, and the Go package.
-- Which portfolios are refused for anything but their dates, and what a refusal says. The proofs
-  would hold even if a good one were refused.
+- Which portfolios are refused for anything but their dates and statuses, and what a refusal says.
+  The proofs would hold even if a good one were refused.
+- That a portfolio with a run's statuses handed back isn't refused, and keeps its ranking and draws.
 - How tasks rank, and that the report has them in the caller's order.
 - Which weekday's hours apply to a date, and whether it's in the hot season. The proofs of the
   limits take both as given.
