@@ -85,14 +85,11 @@ proof fn diaries_join(
   }
 
   skipped = first.diary.size
-  prove skipped < whole.diary.size and whole.diary[skipped].morning == second.start
   prove every n, entry in second.diary {
     skipped + n < whole.diary.size and whole.diary[skipped + n] == entry
   } by {
     keeps_step(plan, defects, whole, second, last_day, skipped, n)
   }
-
-  prove whole.diary.size == skipped + second.diary.size
 }
 
 // A run that starts from one of another's mornings has the same days as it from then on.
@@ -127,8 +124,4 @@ proof fn morning_decides_the_day(plan: Plan, defects: Defects, one: Entry, other
   claim one == other
 
   mornings_agree(plan, one, other)
-  prove one.afternoon == other.afternoon
-  prove one.verdicts == other.verdicts
-  prove one.inspections == other.inspections
-  evenings_agree(plan, one, other)
 }

@@ -61,12 +61,14 @@ pub fn play(
     invariant time.days_between(date, last_day) >= 0
     invariant is_diary(plan, start, first_day, diary) and are_timelines_of(timelines, diary)
     invariant if diary.last() is some(entry) { board == entry.evening } else { board == start }
-    invariant defects.are_next_draws(board, would_fail)
     invariant are_curves_of(plan, defects, curves, diary)
     invariant inspections == diary.flat_map(entry => entry.inspections)
     invariant every entry in diary {
       entry.is_fair(plan, defects) and not is_all_accepted(entry.evening)
     }
+
+    // The draws that are kept are never stale.
+    invariant defects.are_next_draws(board, would_fail)
 
     news = play_day(plan, defects, edit board, Day(plan, date))
     spec diary = diary + [news.entry]
