@@ -1,10 +1,9 @@
 # Notes
 
 ## Open questions about the spec
-- Should a count of `inspections` that a run took past 1,000,000 be accepted back? Any status that's
-  reported should be, but any count over that limit is to be refused. For now the report gives the
-  true count and the next run refuses it, since a capped count would silently change the task's
-  draws. A run adds at most one inspection a day, so this needs a status of 989,000 or more.
+- Should a status be refused if its `last_crew` isn't in the portfolio? Other unknown ids are. For now
+  it's played, since the office can hand statuses back with a crew taken off the list today, and
+  that has to keep working. So a misspelled `last_crew` goes unnoticed, and just never wins a tie.
 
 ## Rules that must always hold
 They hold from any status that isn't refused.
@@ -23,16 +22,26 @@ They hold from any status that isn't refused.
     else the same. Together they give exactly the unbroken run's days, inspections, curves and final
     statuses.
 11. A reported status tells nothing of defects that are still undiscovered.
+12. A task never changes hands if, at its turn to pick, its last crew is free and could put in as
+    many hours as any other free crew.
+13. Where each trade's crews share one calendar, no date, curve, inspection or cause of waiting
+    depends on how a tie between crews is broken.
 
 ## Other rules
 - A task is built on its prerequisites, and on all that they're built on, in any project. There's no
   prerequisite that only sets an order.
 - Tasks pick crews in a fixed order: by project priority, then by the longest chain of hours that
   starts with the task, then as listed. A task takes the highest priority of any that's built on it.
-- A task can lose its crew to a higher one on any morning. Moving a crew costs nothing.
+- A task can lose its crew to a higher one on any morning, even if another crew is free. No crew is
+  held back, no task waits for its last crew, and moving a crew costs nothing.
 - A task has at most one crew a day, and a crew has one trade. The task gets the free crew that could
-  put in the most hours if there were no outdoor limit, or the first listed if several could. So a
-  lower-ranked indoor task may be left with a shorter crew.
+  put in the most hours if there were no outdoor limit. So a lower-ranked indoor task may be left
+  with a shorter crew. If several could, it gets its last crew, or else the first listed.
+- A task's last crew is the one that last worked on it, however long ago, and even if it has been
+  accepted or reopened since. It doesn't inherit one from its prerequisites.
+- A status has the task's `last_crew`, or a resumed run would change hands where an unbroken one
+  doesn't. It's optional. One that names a crew of another trade, or one that isn't in the portfolio,
+  never wins a tie, and stays in the status until another crew works on the task.
 - A crew that finishes early does nothing more that day. The next task can start the day after.
 - The summer limit is a cap on a day's outdoor hours, by default 5 from 15 June to 15 September. It's
   the same for all, so a 12-hour day loses 7 hours, and a night crew isn't exempt.
@@ -60,6 +69,8 @@ They hold from any status that isn't refused.
   that they worked and that hasn't been sent back, and never invent any.
 - A task ranks by its full hours, whatever its status. Hours from before the run are sent back like
   any others, and inspections from before it count toward its nth.
+- A report gives the true count of `inspections`, even if the run took it past 1,000,000. A count
+  over that is refused, so such a status can't be handed back.
 - A task that starts out accepted has no defect of its own, even at a `defect_chance` of 1. If it's
   reopened, it's rebuilt at its usual odds.
 - Work that a status puts ahead of a prerequisite or an `earliest_start` keeps its hours and is
@@ -76,7 +87,8 @@ They hold from any status that isn't refused.
   on another project's hidden defect.
 - A portfolio is refused for a repeated or unknown id, a circle of prerequisites, a trade that no
   crew has, a value out of range, text that isn't UTF-8 or an unknown JSON field. Calendars that
-  never overlap aren't refused: the task waits until `last_day`, and its days say why.
+  never overlap aren't refused: the task waits until `last_day`, and its days say why. Nor is an
+  unknown `last_crew`.
 - A date before 1900 is reported ahead of a run that's too long, a range that ends before it begins,
   or any other fault in a status. A Hijri date that no Gregorian year has, such as 1449-02-30, is
   refused as not being a date.

@@ -221,7 +221,6 @@ test "a Hijri date in a status is reported ahead of any dates that are out of or
     == "status.finished_on of task \"walls\" {why}"
 }
 
-// NOTES.md has this as an open question.
 test "a count that a run takes past the limit is reported as it is, and refused if handed back" {
   var input = under_way("07-04", Status { ..finished_slab(), inspections: 1_000_000 })
   input.last_day = on("07-19")
