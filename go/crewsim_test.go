@@ -48,7 +48,7 @@ func TestReportReachesGo(t *testing.T) {
 	expectEqual(t, report.Projects[0].TrueFinish, "2027-06-20")
 	expectEqual(t, report.Projects[0].Accepted, "2027-06-20")
 	expectEqual(t, report.Tasks[0].HoursLostToHeat, 3)
-	expectEqual(t, report.Tasks[0].Status, Status{HoursDone: 26, Inspections: 1, FinishedOn: "2027-06-16", AcceptedOn: "2027-06-16"})
+	expectEqual(t, report.Tasks[0].Status, Status{HoursDone: 26, Inspections: 1, FinishedOn: "2027-06-16", AcceptedOn: "2027-06-16", LastCrew: "البناؤون"})
 	expectEqual(t, report.Tasks[1].WaitingDays, map[Cause]int{Prerequisite: 4, SiteClosed: 2})
 	expectEqual(t, report.Tasks[1].Periods, []Period{
 		{First: "2027-06-13", Last: "2027-06-16", State: Waiting, Cause: Prerequisite, Blocker: "slab"},
@@ -88,7 +88,7 @@ func TestFailedInspectionReachesGo(t *testing.T) {
 	})
 	expectEqual(t, report.Tasks[0].WaitingDays, map[Cause]int{Inspection: 5})
 	expectEqual(t, report.Tasks[1].WaitingDays[Rework], 1)
-	expectEqual(t, report.Tasks[0].Status, Status{HoursDone: 25, HoursToRedo: 1, Inspections: 1})
+	expectEqual(t, report.Tasks[0].Status, Status{HoursDone: 25, HoursToRedo: 1, Inspections: 1, LastCrew: "البناؤون"})
 	expectEqual(t, report.Projects[0].ReportedFinish, "2027-06-20")
 	expectEqual(t, report.Projects[0].TrueHours, []int{8, 16, 20, 20, 20, 20, 20, 20, 20, 20})
 	expectEqual(t, report.Projects[0].TrueFinish, "")

@@ -115,4 +115,6 @@ type Status struct {
 	FinishedOn Date `json:"finished_on,omitempty"`
 	// AcceptedOn is when it passed, if it stands accepted.
 	AcceptedOn Date `json:"accepted_on,omitempty"`
+	// LastCrew is the ID of the crew that last worked on it, which needn't be in the portfolio any more.
+	LastCrew string `json:"last_crew,omitempty"`
 }

@@ -64,7 +64,8 @@ func TestStatusInJSON(t *testing.T) {
 	}
 	const notBegun = `{"hours_done":0,"hours_to_redo":0,"inspections":0}`
 	const accepted = `{"hours_done":80,"hours_to_redo":0,"inspections":2,"finished_on":"2027-06-21","accepted_on":"2027-06-25"}`
-	for given, want := range map[string]string{`null`: notBegun, `{}`: notBegun, notBegun: notBegun, accepted: accepted} {
+	const begun = `{"hours_done":8,"hours_to_redo":0,"inspections":0,"last_crew":"masons"}`
+	for given, want := range map[string]string{`null`: notBegun, `{}`: notBegun, notBegun: notBegun, accepted: accepted, begun: begun} {
 		if reply, err := play(given); !strings.Contains(string(reply), `"status":`+want) {
 			t.Errorf("from %s: got %s and %v, want the status %s", given, reply, err, want)
 		}

@@ -5,7 +5,7 @@ part board_rules
 import time { Date, DayNumber }
 import ./calendar { DayHours }
 import ./plan { Plan, Task }
-import ./portfolio { Portfolio, Status }
+import ./portfolio { Id, Portfolio, Status }
 
 // A finished task is waiting for its inspection, and an accepted one has passed it. A day's number
 // is a third of a Date's size, which matters since every day goes over the board several times.
@@ -20,6 +20,8 @@ pub data Progress {
   // Hours that were sent back, and haven't been worked again yet.
   hours_to_redo: Int = 0,
   inspections: Int = 0,
+  // An id and not an index, since a status may name a crew that isn't in this plan.
+  last_crew: Id? = none,
 }
 
 // The hours that one task lost to a failed inspection.
@@ -44,12 +46,14 @@ fn Progress.new(status: Status) -> Progress {
     hours_done: status.hours_done,
     hours_to_redo: status.hours_to_redo,
     inspections: status.inspections,
+    last_crew: status.last_crew,
   }
 }
 
-pub fn Progress.add_work(edit self, task: Task, hours: DayHours, date: Date) {
-  claim is_advanced(task, old self, hours, date, self)
+pub fn Progress.add_work(edit self, task: Task, crew: Id, hours: DayHours, date: Date) {
+  claim is_advanced(task, old self, crew, hours, date, self)
 
+  if @last_crew != crew { @last_crew = crew }  // This saves copying the same id every day.
   @hours_done += hours
   @hours_to_redo -= min(@hours_to_redo, hours)
   if @hours_done == task.hours { @stage = :finished(date.day_number()) }
@@ -69,6 +73,7 @@ pub fn Progress.status(self) -> Status {
     hours_done: @hours_done,
     hours_to_redo: @hours_to_redo,
     inspections: @inspections,
+    last_crew: @last_crew,
   }
 
   match @stage {

@@ -21,6 +21,7 @@ pub spec fn Progress.is_told_by(self, status: Status) -> Bool {
   status.hours_done == @hours_done
     and status.hours_to_redo == @hours_to_redo
     and status.inspections == @inspections
+    and status.last_crew == @last_crew
     and status.finished_on == @finished_on()
     and status.accepted_on == @accepted_on()
 }
@@ -65,10 +66,11 @@ pub spec fn has_no_date_before(board: [Progress], year: Int) -> Bool {
   }
 }
 
-// What a shift of so many hours does to a task.
+// What a crew's shift of so many hours does to a task.
 pub spec fn is_advanced(
   task: Task,
   before: Progress,
+  crew: Id,
   hours: Int,
   date: Date,
   after: Progress,
@@ -78,6 +80,7 @@ pub spec fn is_advanced(
     and after.stage
       == (if after.hours_done == task.hours { :finished(date.day_number()) } else { before.stage })
     and after.inspections == before.inspections
+    and after.last_crew == crew
 }
 
 // What a failed inspection does to a task that's built on the faulty one.
@@ -85,6 +88,7 @@ pub spec fn is_cut_back(task: Task, before: Progress, after: Progress) -> Bool {
   after.hours_done == min(before.hours_done, task.safe_hours)
     and after.peak_hours() == before.peak_hours()
     and after.stage is :unfinished
+    and after.last_crew == before.last_crew
 }
 
 // The task lost some hours, and exactly this many.

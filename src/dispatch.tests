@@ -39,9 +39,9 @@ test "a task waits until its prerequisites are finished" {
   plan = Plan(portfolio_of([task("slab", 8), task("walls", 8, ["slab"])]))
   day = Day(plan, date(winter_sunday))
   var board = [Progress {}, Progress {}]
-  board[0].add_work(plan.tasks[0], 7, day.date)
+  board[0].add_work(plan.tasks[0], "masons", 7, day.date)
   expect assign(plan, board, day) == [worked(0, 1), :waited(:prerequisite(0))]
-  board[0].add_work(plan.tasks[0], 1, day.date)
+  board[0].add_work(plan.tasks[0], "masons", 1, day.date)
   expect assign(plan, board, day) == [:waited(:inspection), worked(0, 8)]
 }
 
@@ -80,8 +80,8 @@ test "a wait is charged to rework only until the lost hours are made up" {
     Plan(portfolio_of([task("road", 40), task("slab", 24), task("walls", 8, ["road", "slab"])]))
   day = Day(plan, date(winter_sunday))
   var board = [Progress {}, Progress { hours_to_redo: 8 }, Progress {}]
-  board[1].add_work(plan.tasks[1], 7, day.date)
+  board[1].add_work(plan.tasks[1], "masons", 7, day.date)
   expect assign(plan, board, day)[2] == :waited(:rework(1))
-  board[1].add_work(plan.tasks[1], 7, day.date)
+  board[1].add_work(plan.tasks[1], "masons", 7, day.date)
   expect assign(plan, board, day)[2] == :waited(:prerequisite(0))
 }

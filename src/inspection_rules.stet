@@ -72,6 +72,7 @@ pub spec fn is_settled(
       } else {
         after[i].hours_done == before[i].hours_done
           and after[i].hours_to_redo == before[i].hours_to_redo
+          and after[i].last_crew == before[i].last_crew
           and if is_inspected(found, i) {
             before[i].stage is :finished(on) and after[i].stage == :accepted(on, date.day_number())
           } else {

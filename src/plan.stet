@@ -6,7 +6,7 @@ part plan_rules
 import graph { Graph }
 import time { Date }
 import ./calendar { Calendar, HotSeason }
-import ./portfolio { Days, Hours, Kind, Portfolio, Problem }
+import ./portfolio { Days, Hours, Id, Kind, Portfolio, Problem }
 
 pub data Plan {
   hot_season: HotSeason,
@@ -28,7 +28,7 @@ pub data Plan {
       every prerequisite in task.prerequisites { prerequisite < i }
     }
 
-pub data Crew { id: Text, calendar: Size }
+pub data Crew { id: Id, calendar: Size }
 pub data Project { id: Text, calendar: Size }
 
 pub data Task {

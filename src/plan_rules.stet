@@ -45,7 +45,7 @@ pub spec fn Task.has_terms_of(self, listed: portfolio.Task) -> Bool {
 }
 
 // The indexes are those of the tasks with these ids.
-pub spec fn names_match(indexes: [Size], tasks: [Task], ids: [portfolio.Id]) -> Bool {
+pub spec fn names_match(indexes: [Size], tasks: [Task], ids: [Id]) -> Bool {
   indexes.size == ids.size
     and every k, index in indexes { index < tasks.size and tasks[index].id == ids[k] }
 }

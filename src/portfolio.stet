@@ -75,6 +75,8 @@ pub data Status is Json {
   finished_on: Date? = none,
   // When it passed, if it stands accepted.
   accepted_on: Date? = none,
+  // The crew that last worked on it, which needn't be in the portfolio any more.
+  last_crew: Id? = none,
 }
 
 // A Hijri date can make a range look backward or too long, so it's looked for first. That's why the

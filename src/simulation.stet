@@ -134,7 +134,7 @@ fn work(plan: Plan, edit board: [Progress], day: Day) -> List<Activity> {
   activities = dispatch.assign(plan, board, day)
   for index, activity in activities {
     if activity is :worked(shift) {
-      board[index].add_work(plan.tasks[index], shift.hours, day.date)
+      board[index].add_work(plan.tasks[index], plan.crews[shift.crew].id, shift.hours, day.date)
     }
   }
 

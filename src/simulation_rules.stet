@@ -14,7 +14,7 @@ pub spec fn is_accounted_for(timelines: [Timeline], day_count: Int) -> Bool {
     }
 }
 
-// A task with a crew gains its shift's hours, and the rest of the board stays as it was.
+// A task with a crew gains its shift's hours and remembers the crew. The rest stay as they were.
 pub spec fn is_worked(
   plan: Plan,
   morning: [Progress],
@@ -25,7 +25,15 @@ pub spec fn is_worked(
   morning.size == activities.size == afternoon.size == plan.tasks.size
     and every i, task in plan.tasks {
       if activities[i] is :worked(shift) {
-        is_advanced(task, morning[i], shift.hours, date, afternoon[i])
+        shift.crew < plan.crews.size
+          and is_advanced(
+            task,
+            morning[i],
+            plan.crews[shift.crew].id,
+            shift.hours,
+            date,
+            afternoon[i],
+          )
       } else {
         afternoon[i] == morning[i]
       }

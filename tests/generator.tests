@@ -48,6 +48,13 @@ pub fn random_portfolio(seed: u64) -> Portfolio {
     for edit task in input.tasks { task.status = random_status(edit rng, task.hours, first_day) }
   }
 
+  // A last crew may be of any trade, or no longer in the portfolio.
+  for edit task in input.tasks {
+    if edit task.status is some(status) and rng.chance(0.7) {
+      status.last_crew = "crew {rng.below(input.crews.size + 1)}"
+    }
+  }
+
   input
 }
 

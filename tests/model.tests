@@ -33,6 +33,10 @@ fn Job.new(task: Task) -> Job {
   }
 }
 
+fn Job.last_crew(self) -> Text? {
+  @days.last_where(day => day.state == :working)?.crew else @given.last_crew
+}
+
 data Model { input: Portfolio, jobs: Map<Text, Job>, inspections: List<InspectionReport> = [] }
 
 fn Model.job(self, id: Str) -> edit Job { @jobs.get(id) else panic("there's no task {id}") }
@@ -189,6 +193,7 @@ fn expect_same_tasks(played: Report, model: Model) {
       inspections: job.given.inspections + model.inspections.count(held => held.task == task.id),
       finished_on: job.finished_on,
       accepted_on: job.accepted_on,
+      last_crew: job.last_crew(),
     }
 
     days = job.days

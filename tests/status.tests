@@ -25,22 +25,31 @@ fn school(first_day: Str) -> Portfolio {
   }
 }
 
+fn by_masons(status: Status) -> Status { Status { ..status, last_crew: "masons" } }
+
 test "work that was sent back ends with hours to redo, and no dates" {
   played = simulate(Portfolio { ..school("06-06"), last_day: on("07-21") })
-  expect played.tasks[0].status == Status { hours_done: 10, hours_to_redo: 70, inspections: 1 }
-  expect played.tasks[1].status == Status { hours_to_redo: 120, inspections: 1 }
+  expect played.tasks[0].status
+    == by_masons(Status { hours_done: 10, hours_to_redo: 70, inspections: 1 })
+  expect played.tasks[1].status == by_masons(Status { hours_to_redo: 120, inspections: 1 })
 }
 
 test "accepted work ends with the day that it was last finished" {
-  expect simulate(school("06-06")).tasks[0].status
-    == Status { hours_done: 80, inspections: 2, finished_on: on("08-10"), accepted_on: on("09-07") }
+  expect simulate(school("06-06")).tasks[0].status == by_masons(Status {
+    hours_done: 80,
+    inspections: 2,
+    finished_on: on("08-10"),
+    accepted_on: on("09-07"),
+  })
 }
 
 test "a status is the same whether or not the work hides a defect" {
   var input = Portfolio { ..school("06-06"), last_day: on("07-03") }
   input.tasks[0].defect_chance = each(0.0, 1.0)
   expect simulate(input).tasks.map(played => played.status)
-    == [Status { hours_done: 80, finished_on: on("06-21") }, Status { hours_done: 64 }]
+    == [Status { hours_done: 80, finished_on: on("06-21") }, Status { hours_done: 64 }].map(
+      by_masons
+    )
 }
 
 fn under_way(first_day: Str, slab: Status?, walls: Status? = none) -> Portfolio {
@@ -97,8 +106,20 @@ test "hours to redo from before the run make the next task wait for rework" {
   played = simulate(under_way("07-22", stopped.tasks[0].status, stopped.tasks[1].status))
   expect played.tasks[1].waiting_days == Map.of_pairs([("rework", 20), ("site_closed", 6)])
   expect dates(played) == ["08-31", "08-31", "09-07"]
-  expect played.tasks[0].status
-    == Status { hours_done: 80, inspections: 2, finished_on: on("08-10"), accepted_on: on("09-07") }
+  expect played.tasks[0].status == by_masons(Status {
+    hours_done: 80,
+    inspections: 2,
+    finished_on: on("08-10"),
+    accepted_on: on("09-07"),
+  })
+}
+
+test "a status keeps its last crew, known or not, until a crew works on the task" {
+  given = Status { hours_done: 64, last_crew: each(none, some("masons"), some("disbanded")) }
+  input = under_way("07-02", finished_slab(), given)
+  expect simulate(Portfolio { ..input, last_day: on("07-03") }).tasks[1].status == given
+  expect simulate(Portfolio { ..input, last_day: on("07-04") }).tasks[1].status
+    == by_masons(Status { hours_done: 72 })
 }
 
 fn accepted_walls() -> Status {
