@@ -149,8 +149,8 @@ fn obstacle(plan: Plan, board: [Progress], day: Day, task: Task) -> Cause? {
   none
 }
 
-// Picks the free crew that could put in the most hours, or the first listed if several could. The
-// outdoor limit plays no part in that, and only shortens the shift afterward.
+// Picks the free crew that could put in the most hours. A tie goes to the task's last crew, or else
+// to the first listed. The outdoor limit plays no part in that, and only shortens the shift.
 fn best_shift(plan: Plan, board: [Progress], day: Day, index: Size, is_busy: [Bool]) -> Shift? {
   proved require is_morning(plan, board, day),
     index < plan.tasks.size,
@@ -158,6 +158,7 @@ fn best_shift(plan: Plan, board: [Progress], day: Day, index: Size, is_busy: [Bo
 
   task = plan.tasks[index]
   hours_left = task.hours - board[index].hours_done
+  last_crew = if board[index].last_crew is some(id) { plan.crew_indexes.get(id) } else { none }
   var best: Size? = none, full_hours: DayHours = 0
   crews = plan.trades[task.trade]
   for at, crew in crews {
@@ -180,7 +181,7 @@ fn best_shift(plan: Plan, board: [Progress], day: Day, index: Size, is_busy: [Bo
 
     if is_busy[crew] { continue }
     offered = min(hours_left, min(day.site_hours(plan, task), day.crew_hours(plan, crew)))
-    if offered > full_hours {
+    if offered > full_hours or (crew == last_crew and 0 < offered == full_hours) {
       best = crew
       full_hours = offered
     }

@@ -111,7 +111,14 @@ pub spec fn hours_on_offer(
   min(task.hours - board[index].hours_done, min(site_hours, crew_hours))
 }
 
-// The crew offers more than the other, or as much and isn't listed after it.
+pub spec fn is_last_crew(plan: Plan, progress: Progress, crew: Size) -> Bool {
+  require crew < plan.crews.size
+
+  progress.last_crew == plan.crews[crew].id
+}
+
+// The crew offers more than the other. Or it offers as much, and either it's the task's last crew,
+// or the other isn't and is listed no earlier.
 pub spec fn is_preferred(
   plan: Plan,
   board: [Progress],
@@ -125,7 +132,9 @@ pub spec fn is_preferred(
 
   offered = hours_on_offer(plan, board, day, index, crew)
   rival = hours_on_offer(plan, board, day, index, other)
-  offered > rival or (offered == rival and crew <= other)
+  wins_a_tie = is_last_crew(plan, board[index], crew)
+    or (not is_last_crew(plan, board[index], other) and crew <= other)
+  offered > rival or (offered == rival and wins_a_tie)
 }
 
 // If the task works, its crew is preferred to each one of its trade that higher tasks left free.

@@ -12,6 +12,8 @@ pub data Plan {
   hot_season: HotSeason,
   calendars: List<Calendar>,
   crews: List<Crew>,
+  // Finds a task's last crew, so that picking one compares no text.
+  crew_indexes: Map<Text, Size>,
   // The crews of each trade, in the caller's order.
   trades: List<List<Size>>,
   projects: List<Project>,
@@ -19,6 +21,8 @@ pub data Plan {
   tasks: List<Task>,
 }
   where every crew in crews { crew.calendar < calendars.size },
+    every i, crew in crews { crew_indexes.get(crew.id) == i },
+    every id, i in crew_indexes { i < crews.size and crews[i].id == id },
     every trade in trades {
       trade.is_sorted() and every crew in trade { crew < crews.size }
     },
@@ -69,7 +73,7 @@ fn checked(input: Portfolio) -> Plan {
   calendar_ids = Ids(:calendar, input.calendars.map(calendar => calendar.id))
   project_ids = Ids(:project, input.projects.map(project => project.id))
   task_ids = Ids(:task, input.tasks.map(task => task.id))
-  _ = Ids(:crew, input.crews.map(crew => crew.id))
+  crew_ids = Ids(:crew, input.crews.map(crew => crew.id))
 
   var crews = List<Crew>(), trades = List<List<Size>>(), trade_indexes = Map<Text, Size>()
   for index, crew in input.crews {
@@ -124,6 +128,7 @@ fn checked(input: Portfolio) -> Plan {
     hot_season: input.hot_season,
     calendars: input.calendars,
     crews,
+    crew_indexes: crew_ids.positions,
     trades,
     projects,
     tasks: ranked(tasks, input.projects.map(project => project.priority)),

@@ -32,12 +32,11 @@ fn finish(worked: TaskReport) -> Text? {
 }
 
 test "a roof loses the same hours to heat, whichever crew is listed first" {
-  input = in_july([outdoors("roof")])
-  roof = simulate(input).tasks[0]
+  roof = simulate(in_july([outdoors("roof")])).tasks[0]
   expect finish(roof) == "2027-07-13" and roof.hours_lost_to_heat == 21
 
-  // With 5 hours left, either crew could finish it.
-  expect shifts(roof) == List<Text>.filled(7, "long 5h") + ["{input.crews[0].id} 5h"]
+  // With 5 hours left, either crew could finish it, so it keeps the one that it has.
+  expect shifts(roof) == List<Text>.filled(8, "long 5h")
 }
 
 test "an outdoor task that's left with the shorter crew loses nothing to heat" {

@@ -115,8 +115,10 @@ fn Model.decide(self, task: Task, date: Date, taken: [Text]) -> Period {
     .map(offer => (offer.0, min(offer.1, min(site, task.hours - job.done))))
   if offers.is_empty() { return waiting(date, :crews_off) }
 
-  free = offers.filter(offer => not taken.has(offer.0)).sorted_by(offer => -offer.1)
-  (crew, hours) = free.first() else return waiting(date, :crews_busy)
+  free = offers.filter(offer => not taken.has(offer.0))
+  hours = free.map(offer => offer.1).max() else return waiting(date, :crews_busy)
+  tied = free.filter(offer => offer.1 == hours).map(offer => offer.0)
+  crew = tied.first_where(id => id == job.last_crew()) else tied[0]
   Period {
     first: date,
     last: date,
