@@ -35,6 +35,25 @@ func TestStatusesCanBeHandedStraightBack(t *testing.T) {
 	}
 }
 
+func TestResumedTaskKeepsItsCrewUnlessThatHasLeft(t *testing.T) {
+	for crews, want := range map[string]string{"A B": "B", "C A B": "B", "C A": "C"} {
+		portfolio := school()
+		hire := func(ids string) {
+			portfolio.Crews = nil
+			for _, id := range strings.Fields(ids) {
+				portfolio.Crews = append(portfolio.Crews, Crew{ID: id, Trade: "mason", Calendar: "standard"})
+			}
+		}
+		hire("B")
+		portfolio.LastDay = portfolio.FirstDay
+		portfolio = resumed(t, portfolio, mustSimulate(t, portfolio))
+
+		hire(crews)
+		portfolio.LastDay = portfolio.FirstDay
+		expectEqual(t, mustSimulate(t, portfolio).Tasks[0].Periods[0].Crew, want)
+	}
+}
+
 func TestBadStatusIsRefused(t *testing.T) {
 	for message, status := range map[string]Status{
 		`hours_done of task "slab" is -1, but must be from 0 to the task's 26 hours`:                {HoursDone: -1},

@@ -58,6 +58,16 @@ pub fn random_portfolio(seed: u64) -> Portfolio {
   input
 }
 
+// Gives each crew the calendar of the first in its trade.
+pub fn with_like_crews(input: Portfolio) -> Portfolio {
+  crews = input.crews.map(crew => {
+    first = input.crews.first_where(other => other.trade == crew.trade) else crew
+    Crew { ..crew, calendar: first.calendar }
+  })
+
+  Portfolio { ..input, crews }
+}
+
 fn random_calendar(edit rng: Rng, id: Str, first_day: Date) -> Calendar {
   hours = List.filled_by(7, _ => [0, 4, 8, 8, 10, 24][rng.below(6)])
   week = Week {

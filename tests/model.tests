@@ -7,7 +7,7 @@ import time { Date }
 import /crewsim { simulate }
 import /src/portfolio { Portfolio, Status, Task }
 import /src/report { Cause, InspectionReport, Period, Reopened, Report }
-import ./generator { random_portfolio }
+import ./generator { random_portfolio, with_like_crews }
 
 data Job {
   task: Task,
@@ -37,7 +37,13 @@ fn Job.last_crew(self) -> Text? {
   @days.last_where(day => day.state == :working)?.crew else @given.last_crew
 }
 
-data Model { input: Portfolio, jobs: Map<Text, Job>, inspections: List<InspectionReport> = [] }
+data Model {
+  input: Portfolio,
+  // If this is false, every tie between crews goes to the first listed.
+  keeps_crews: Bool,
+  jobs: Map<Text, Job>,
+  inspections: List<InspectionReport> = [],
+}
 
 fn Model.job(self, id: Str) -> edit Job { @jobs.get(id) else panic("there's no task {id}") }
 
@@ -118,7 +124,7 @@ fn Model.decide(self, task: Task, date: Date, taken: [Text]) -> Period {
   free = offers.filter(offer => not taken.has(offer.0))
   hours = free.map(offer => offer.1).max() else return waiting(date, :crews_busy)
   tied = free.filter(offer => offer.1 == hours).map(offer => offer.0)
-  crew = tied.first_where(id => id == job.last_crew()) else tied[0]
+  crew = tied.first_where(id => @keeps_crews and id == job.last_crew()) else tied[0]
   Period {
     first: date,
     last: date,
@@ -172,8 +178,8 @@ fn Model.inspect(edit self, ranked: [Task], date: Date, told: [InspectionReport]
   }
 }
 
-fn modeled(input: Portfolio, told: [InspectionReport]) -> Model {
-  var model = Model { input, jobs: Map.of(input.tasks, task => (task.id, Job(task))) }
+fn modeled(input: Portfolio, told: [InspectionReport], keeps_crews: Bool = true) -> Model {
+  var model = Model { input, keeps_crews, jobs: Map.of(input.tasks, task => (task.id, Job(task))) }
   ranked = input.tasks.sorted_by(task => (-urgency(input, task), -chain_hours(input, task)))
   for date in input.first_day.through(input.last_day) {
     model.work(ranked, date)
@@ -183,6 +189,12 @@ fn modeled(input: Portfolio, told: [InspectionReport]) -> Model {
   }
 
   model
+}
+
+fn day_by_day(periods: [Period]) -> List<Period> {
+  periods.flat_map(period => {
+    period.first.through(period.last).map(date => Period { ..period, first: date, last: date })
+  })
 }
 
 fn expect_same_tasks(played: Report, model: Model) {
@@ -199,10 +211,7 @@ fn expect_same_tasks(played: Report, model: Model) {
     }
 
     days = job.days
-    expect days == task.periods.flat_map(period => {
-      period.first.through(period.last).map(date => Period { ..period, first: date, last: date })
-    })
-
+    expect days == day_by_day(task.periods)
     expect days.last()?.last == played.last_day
     expect task.hours_worked == days.sum(day => day.hours_per_day else 0)
     expect task.hours_lost_to_heat == days.sum(day => day.heat_loss_per_day else 0)
@@ -256,6 +265,31 @@ test "the library agrees with the plain model" (seed: u64) {
   expect played.is_complete == model.jobs.all((_, job) => job.accepted_on is not none)
   expect_same_tasks(played, model)
   expect_same_projects(played, model)
+}
+
+fn without_crews(days: [Period]) -> List<Period> { days.map(day => Period { ..day, crew: none }) }
+
+test "with like crews, keeping a task's crew changes nothing but who does the work" (seed: u64) {
+  input = with_like_crews(random_portfolio(seed))
+  played = simulate(input)
+  model = modeled(input, played.inspections, keeps_crews: false)
+  expect played.inspections == model.inspections
+  expect_same_projects(played, model)
+  for task in played.tasks {
+    expect without_crews(day_by_day(task.periods)) == without_crews(model.job(task.id).days)
+  }
+}
+
+test "a task's last crew often decides a tie in the generated portfolios" {
+  are_alike = each(false, true)
+  decided = List.filled_by(40, seed => random_portfolio(u64(seed))).count(drawn => {
+    input = if are_alike { with_like_crews(drawn) } else { drawn }
+    played = simulate(input)
+    model = modeled(input, played.inspections, keeps_crews: false)
+    played.tasks.any(task => day_by_day(task.periods) != model.job(task.id).days)
+  })
+
+  expect decided >= 5
 }
 
 test "the generated portfolios reach every cause, long chains of rework and both endings" {

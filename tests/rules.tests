@@ -4,7 +4,7 @@ import time { Date }
 import /crewsim { simulate }
 import /src/portfolio { Portfolio, Status }
 import /src/report { Period, Report, TaskReport }
-import ./generator { random_portfolio }
+import ./generator { random_portfolio, with_like_crews }
 
 fn on(task: TaskReport, date: Date) -> Period {
   [period] = task.periods.filter(period => period.first <= date <= period.last) else {
@@ -25,6 +25,16 @@ test "each day, no crew is in two places, and every waiting task has one cause" 
     crews = periods.filter_map(period => period.crew)
     expect Set.of(crews).size == crews.size
     expect periods.all(period => (period.state == :waiting) == (period.cause is not none))
+  }
+}
+
+test "with like crews, a task never changes hands while its last crew stands idle" (seed: u64) {
+  played = simulate(with_like_crews(random_portfolio(seed)))
+  for task in played.tasks {
+    shifts = task.periods.filter(period => period.state == :working)
+    for at in 1..shifts.size {
+      expect every_task_on(played, shifts[at].first).any(day => day.crew == shifts[at - 1].crew)
+    }
   }
 }
 
