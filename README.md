@@ -83,6 +83,18 @@ one is refused, even if the work would finish early. Work that can never finish 
 There's no limit on the number of tasks, and a call can't be canceled. So 1,000 tasks of the first
 kind still take 1.4 GB and 9 seconds: set `LastDay` no later than you care about.
 
+## Which crew a task gets
+Each morning, tasks pick in order of rank. A task gets the free crew of its trade that could put in
+the most hours, leaving aside the outdoor limit. If several could, it gets **the one that last worked
+on it**. If that crew isn't among them, or there's none, it gets the first listed.
+
+- The link outlasts a weekend, any other wait, and being reopened. Once another crew works on the
+  task, that one is its last crew. A task doesn't inherit a crew from its prerequisites.
+- No crew is held back, so a higher task may take a lower one's crew, even if another is free.
+- A task never waits for its last crew, and a crew that could put in more hours still wins.
+
+Where each trade's crews share one calendar, this only decides who does the work, and not when.
+
 ## Starting from where the work stands
 Give a task a `Status` to say where it stood on the evening before `FirstDay`. A task without one
 hasn't begun. If `portfolio` is the school above, this plays it on from 4 July:
@@ -103,10 +115,12 @@ In JSON, its task has `"status": {"hours_done": 80, "finished_on": "2027-06-21"}
 | `inspections` | How many it has had, passed or failed | 0 to 1,000,000 |
 | `finished_on` | When it last got all of its hours | Given just when it has them all |
 | `accepted_on` | When it passed, if it stands accepted | Only with `finished_on`, and not before it |
+| `last_crew` | The id of the crew that last worked on it | Any id, even of a crew that has left |
 
-A missing number is 0, and a missing date is none. Both dates must be before `first_day`, and from
-1900 on. They needn't fit the calendars or the inspection delay, and work may be ahead of its
-prerequisites. A refusal gives the task's id and the field.
+A missing number is 0, and a missing date or crew is none. Both dates must be before `first_day`, and
+from 1900 on. They needn't fit the calendars or the inspection delay, and work may be ahead of its
+prerequisites. A refusal gives the task's id and the field. A `last_crew` that isn't among the
+portfolio's crews of the task's trade never wins a tie, and is kept until another crew works on it.
 
 Both curves count the hours from before the run, and a project whose tasks all start out finished
 can have dates before `first_day`. Periods, waiting days, hours worked, hours lost to heat and the
@@ -140,8 +154,11 @@ statuses.
   of their hours, by a crew of its trade, and within that day's hours for the site, the crew and
   outdoor work. It gains just the hours of its shifts, and is finished just when it has them all.
 - **Which crew.** A task that works has the free crew of its trade that could put in the most hours
-  with no outdoor limit, or the first listed if several could. So from the same free crews, it gets
-  the same one with the limit as without it.
+  with no outdoor limit. A tie goes to its last crew, or else to the first listed. So from the same
+  free crews, it gets the same one with the limit as without it.
+- **Last crew.** A task's last crew is the one on its latest shift, or else the one in the status
+  that it was given. It never changes hands if, at its turn to pick, that crew is free, has its trade
+  and could put in as many hours as any other free crew.
 - **Shifts.** A crew that's on a task works as long as those limits allow. The hours that it loses
   to heat are just those that the outdoor limit took off its shift.
 - **Waiting.** Each day of each task is in exactly one period, and a waiting period has one cause.
@@ -179,6 +196,8 @@ on generated portfolios:
 - Which portfolios are refused for anything but their dates and statuses, and what a refusal says.
   The proofs would hold even if a good one were refused.
 - That a portfolio with a run's statuses handed back isn't refused, and keeps its ranking and draws.
+- That where each trade's crews share one calendar, every date, curve, inspection and cause of waiting
+  is the same as if each tie went to the first listed.
 - How tasks rank, and that the report has them in the caller's order.
 - Which weekday's hours apply to a date, and whether it's in the hot season. The proofs of the
   limits take both as given.
@@ -186,6 +205,6 @@ on generated portfolios:
 - That defects come at the given rate between 0 and 1, and depend only on the seed and the task.
 
 ## What's checked at run time
-The proofs cover the calls that return. That each task ranks after its prerequisites, and that a
-trade's crews stay in the caller's order, is checked on every call. So are the indexes and sums that
-aren't proved safe. If a check fails, Go gets an error.
+The proofs cover the calls that return. That each task ranks after its prerequisites, that a trade's
+crews stay in the caller's order, and that each crew is found by its id, is checked on every call. So
+are the indexes and sums that aren't proved safe. If a check fails, Go gets an error.

@@ -111,8 +111,10 @@ proof fn evenings_agree(plan: Plan, one: Entry, other: Entry) {
   require begin_alike(one, other), one.inspections == other.inspections
   claim one.evening == other.evening
 
-  // The same shifts give the same afternoon, and the same inspections announce the same verdicts.
+  // The same shifts give the same afternoon.
   prove one.afternoon == other.afternoon
+
+  // The same inspections announce the same verdicts.
   prove one.verdicts == other.verdicts
 }
 
