@@ -139,7 +139,7 @@ The one status that can't go back is one whose `inspections` the run took past 1
 
 ## What's proved
 These hold of the whole run and its report, for every portfolio that isn't refused, whatever its
-statuses.
+statuses. They take as given what's listed under "What's only tested", such as how tasks rank.
 - **Crews.** No crew is on two tasks on the same date.
 - **Hidden defects.** Change the seed or the odds of a defect, and every task still does the same
   thing each day, up to and including the first day on which an inspection comes out differently.
@@ -148,25 +148,28 @@ statuses.
   stood on the last evening. The check of statuses refuses just those that the table above doesn't
   allow, or that have a date on or after `first_day`.
 - **Resuming.** Stop an unfinished run on any evening, and play on the next day from its statuses.
-  Given the same ranking and the same draws, the two give exactly the unbroken run's days,
-  inspections, curves and final statuses.
+  The two runs give exactly the unbroken run's days, inspections, curves and final statuses. This
+  doesn't cover the reported finish, which can be later, since a status doesn't recall a finish that
+  was undone.
 - **Work.** A task is only worked on when its earliest start has come and its prerequisites have all
   of their hours, by a crew of its trade, and within that day's hours for the site, the crew and
   outdoor work. It gains just the hours of its shifts, and is finished just when it has them all.
-- **Which crew.** A task that works has the free crew of its trade that could put in the most hours
-  with no outdoor limit. A tie goes to its last crew, or else to the first listed. So from the same
-  free crews, it gets the same one with the limit as without it.
+- **Which crew.** A crew is free if no higher task has taken it that day. A task that works has the
+  free crew of its trade that could put in the most hours with no outdoor limit. A tie goes to its
+  last crew, or else to the first listed. So from the same free crews, it gets the same one with the
+  limit as without it.
 - **Last crew.** A task's last crew is the one on its latest shift, or else the one in the status
-  that it was given. It never changes hands if, at its turn to pick, that crew is free, has its trade
-  and could put in as many hours as any other free crew.
-- **Shifts.** A crew that's on a task works as long as those limits allow. The hours that it loses
-  to heat are just those that the outdoor limit took off its shift.
+  that it was given. The task never changes hands if, at its turn to pick, that crew is free, has its
+  trade and could put in as many hours as any other free crew.
+- **Shifts.** A crew works until its task is finished, or it reaches that day's hours for the site,
+  the crew or outdoor work. The hours that it loses to heat are just those that the outdoor limit
+  took off its shift.
 - **Waiting.** Each day of each task is in exactly one period, and a waiting period has one cause.
   `waiting_days` has each of those days once, under that cause.
-- **Causes.** The cause is true. A task waits for rework only if that prerequisite has fewer hours
-  than it once had, in the run or by its status. It waits for busy crews only if every crew of its
-  trade that's on duty is working on a task that ranks higher. Of several true causes, it's the
-  first in go/report.go's list.
+- **Causes.** The cause given for a wait is true. A task waits for rework only if the prerequisite
+  that's named has fewer hours than it once had, in the run or by its status. It waits for busy crews
+  only if every crew of its trade that's on duty is working on a task that ranks higher. If several
+  causes are true, the day is charged to the first in go/report.go's list.
 - **Inspections.** A task is inspected just when it's finished and not yet accepted, its delay is
   over and its site is open. It fails just when it's faulty, which is never at a `defect_chance` of
   0 and always at 1. A pass accepts it, unless work under it fails on the same evening.
@@ -174,14 +177,16 @@ statuses.
   it. Each of those loses just what it had done of its rework hours. `reopened` lists exactly the
   tasks that lost hours, with what they lost, starting with the faulty one. A task that stands on
   two failures of one evening is listed under just one of them.
-- **Progress.** A project's two curves are the totals of its tasks on each evening. True progress
-  never falls, is never ahead of reported progress, and is never sent back. In a run that
-  completes, every hour beyond it is in fact sent back.
-- **Dates.** Each finish is the first day on which its curve reaches the project's total. But if
-  all of its tasks start out finished, the reported finish is their latest `finished_on`, and so is
-  the true one if all of their hours are true progress on the first evening. The true finish is
-  never the earlier. `accepted` is the day that the project's last task was accepted.
-  Play stops on the first evening that everything stands accepted, or else on `last_day`.
+- **Progress.** A project's two curves, its reported and true hours, are the totals of its tasks on
+  each evening. True progress never falls, is never ahead of reported progress, and is never sent
+  back. In a run that completes, every reported hour that isn't true progress is later sent back.
+- **Dates.** The reported and the true finish are each the first day on which that curve reaches the
+  project's total hours. But if all of a project's tasks start out finished, its reported finish is
+  their latest `finished_on`. So is its true finish, if all of that work is true progress on the
+  first evening. The true finish is never before the reported one. `accepted` is the day that the
+  project's last task was accepted, if they all stand accepted at the end.
+- **Stopping.** Play stops on the first evening that everything stands accepted, or else on
+  `last_day`.
 - **Limits.** No run is begun that could play more than 11,001 days, or that has a date
   before 1900. The check of dates refuses just those, and ranges that end before they begin.
 - **Input.** What's played has the caller's tasks, hours, prerequisites, trades and calendars.
@@ -195,12 +200,13 @@ on generated portfolios:
 - Reading and writing JSON, and the Go package.
 - Which portfolios are refused for anything but their dates and statuses, and what a refusal says.
   The proofs would hold even if a good one were refused.
-- That a portfolio with a run's statuses handed back isn't refused, and keeps its ranking and draws.
+- That handing a run's statuses back doesn't get a portfolio refused, and changes neither how its
+  tasks rank nor which work is faulty. The proof of resuming relies on that.
 - That where each trade's crews share one calendar, every date, curve, inspection and cause of waiting
   is the same as if each tie went to the first listed.
 - How tasks rank, and that the report has them in the caller's order.
-- Which weekday's hours apply to a date, and whether it's in the hot season. The proofs of the
-  limits take both as given.
+- Which weekday's hours apply to a date, and what the outdoor limit is on it. That includes both the
+  hot season's dates and its hours, whether they're yours or the default.
 - Which prerequisite is named as the blocker, if several could be.
 - That defects come at the given rate between 0 and 1, and depend only on the seed and the task.
 
