@@ -44,3 +44,82 @@ projects in 4.
    | 80,000 one-day tasks with no defects, in 800, 20,000 or 80,000 projects | 5, 12 or 38 s |
    | `ministry(200, 1)` with no prerequisites, so that most of its 20,000 tasks queue | 14 s, 3.7 GB |
    | 1,000 tasks whose crews work only on Fridays, when their sites are closed, over 30 years | 8 s, 1.5 GB |
+
+## 2027-01-07, at 21dabf5
+**One bug found:** many calls at once can kill the Go process. No report was wrong. This review looked
+where the one above didn't. It used the release build, through Go 1.26 on four cores, with callers
+that aren't committed.
+
+### Bug: one goroutine for each of many seeds kills the whole service
+**Input.** Put this in a test file in go/, with imports of `encoding/json`, `sync` and `testing`.
+`ministry(1, 1)` is from go/load_test.go, and has 100 tasks. One call takes about 5 ms.
+
+```go
+func TestManyCallers(t *testing.T) {
+	request, _ := json.Marshal(ministry(1, 1))
+	var group sync.WaitGroup
+	for range 30_000 {
+		group.Add(1)
+		go func() {
+			defer group.Done()
+			if _, err := SimulateJSON(request); err != nil {
+				t.Error(err)
+			}
+		}()
+	}
+	group.Wait()
+}
+```
+
+**The right answer.** Every call returns its report. go/crewsim.go says of `Simulate` that "any number
+of goroutines may call it at once", and that `SimulateJSON` is the same call in JSON. README.md tells
+the office to run many seeds, adds that "goroutines may call at once", and gives no limit.
+
+**What it did.** In four runs of five, the process died after 8 to 46 seconds, with exit code 2:
+
+    runtime: program exceeds 10000-thread limit
+    fatal error: thread exhaustion
+
+The caller gets no error, and `recover` doesn't catch it, so the service's dashboards would go too.
+
+- It depends on timing. With a different seed in each request, 20,000 goroutines died in all three
+  runs, at 100 or 200 tasks, but one run of 30,000 passed. The 20,000 requests of 100 tasks, sent four
+  at a time, all returned in 24 seconds.
+- Only `SimulateJSON` was seen to die. `Simulate` reached 8,140 threads, with 200,000 goroutines and
+  18 tasks.
+- Fewer callers cost memory instead. 500 seeds of 500 tasks through `Simulate`, with no report kept,
+  took 3.4 GB at once and 84 MB four at a time, in about the same 13 seconds. 2,000 at once took 7 GB.
+
+### What else was tried
+- README.md's example in a module of its own: plain, static, position-independent, and with `-race`,
+  `-asan`, `-trimpath` and Go's checks of cgo pointers. A report's bytes were the same in separate
+  processes, in another time zone and locale, and under Go's CPU profiler.
+- 600 generated portfolios of up to 1,500 tasks, each against a changed copy of itself. The copies had
+  calendars, limits and projects in reverse, limits and prerequisites given twice, defaults written
+  out, the most extreme priorities, an earlier `last_day`, dates 7,600 years later, or an unrelated
+  portfolio around them. 60 were also played one day to a call, from their statuses. All agreed.
+- Known answers: the order of 10,000 tasks in six tied groups, and 147 hot seasons from 2095 to 2101,
+  with ends on 29 February and at the new year. Also a task of 2^63 - 1 hours that's sent back, and
+  which tasks a refused circle names. All were right.
+- Time, by changing one thing: limits, prerequisites, the length of ids, accepted work and the odds of
+  a defect. 500 tasks took under half a second at any odds, and 5,000 tasks with over two million
+  prerequisites took 9 seconds.
+- An extra concrete crew in the sample portfolio, which NOTES.md says can delay a finish. It delayed
+  no true finish in 500 seeds.
+
+### For the owner to decide
+None of these breaks a rule. The four in the review above are still open.
+
+1. **A misspelled trade leaves a crew idle, with no warning,** if another crew has the right one. In
+   the sample portfolio with seed 2, give crew 3 the trade `Concrete` for `concrete`. The clinic's
+   true finish moves from 12 April to 15 July 2028. Should the report point out a crew whose trade no
+   task has?
+2. **A project can show as accepted on a day before its work is torn out.** NOTES.md names this. Put
+   README.md's slab in a project of its own, and make `last_day` 2027-07-15. The school is accepted on
+   12 July, and has no true finish. Played on, it's reopened, and accepted on 31 August. So a dashboard
+   shouldn't take `accepted` as final unless there's a true finish too.
+3. **Two things cost time that README.md doesn't point out.** Both need a very large portfolio.
+   - Accepted work stays costly. 500 live tasks take 0.07 seconds alone, and 12 seconds beside 49,500
+     that were accepted before the run.
+   - So does a rota that's written as limits. 20,000 tasks take 8 seconds if each of their 400 crews
+     has a calendar with 150 limits, and 35 seconds with 2,750.
