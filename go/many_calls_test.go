@@ -4,12 +4,16 @@ import (
 	"crypto/sha256"
 	"encoding/json"
 	"fmt"
+	"math"
+	"math/rand/v2"
 	"os"
 	"os/exec"
+	"runtime"
 	"runtime/debug"
 	"strings"
 	"sync"
 	"testing"
+	"time"
 )
 
 const cores = 4
@@ -144,4 +148,82 @@ func TestTwoHundredCallersNeedLittleMemory(t *testing.T) {
 			t.Error("it should stay under 400 MB")
 		}
 	})
+}
+
+// randomCall draws a call that's played, or that's refused at any of the stages that can refuse one.
+func randomCall(rng *rand.Rand) func() answer {
+	portfolio := ministry(1+rng.IntN(5), rng.Uint64())
+	switch rng.IntN(8) {
+	case 0:
+		portfolio.Tasks[0].Trade = "\xff"
+	case 1:
+		portfolio.Tasks[0].DefectChance = math.NaN()
+		return typedCall(portfolio)
+	case 2:
+		return jsonCall(toJSON(portfolio)[:rng.IntN(1000)])
+	case 3:
+		portfolio.Tasks[0].Project = "mall"
+	}
+	return ways[[]string{"typed", "JSON"}[rng.IntN(2)]](portfolio)
+}
+
+// mostInLibrary returns the most calls that were seen in C at one moment, while work ran.
+func mostInLibrary(work func()) (most int) {
+	done := make(chan struct{})
+	go func() {
+		defer close(done)
+		work()
+	}()
+	stacks := make([]byte, 1<<20)
+	for {
+		select {
+		case <-done:
+			return most
+		case <-time.After(5 * time.Millisecond):
+			most = max(most, strings.Count(string(stacks[:runtime.Stack(stacks, true)]), "._Cfunc_crewsim_try_"))
+		}
+	}
+}
+
+// With more calls than cores in the library, threads and memory grow with the callers. With fewer,
+// cores stand idle. The later crowds show that no kind of call leaves less room for the next.
+func TestAnyCrowdIsPlayedOneCallToACore(t *testing.T) {
+	inOwnProcess(t, func() {
+		rng := rand.New(rand.NewPCG(1, 2))
+		for range 3 {
+			calls := make([]func() answer, 40+rng.IntN(40))
+			got := make([]answer, len(calls))
+			for i := range calls {
+				calls[i] = randomCall(rng)
+			}
+			most := mostInLibrary(func() { atOnce(len(calls), func(i int) { got[i] = calls[i]() }) })
+			if most != cores {
+				t.Errorf("%d of %d calls were in the library at once, on %d cores", most, len(calls), cores)
+			}
+			for i, call := range calls {
+				expectEqual(t, got[i], call())
+			}
+		}
+	})
+}
+
+// The callers share one large request, so what the process gains is what the calls themselves hold.
+func TestAWaitingCallHoldsNoCopyOfItsRequest(t *testing.T) {
+	for name, prepare := range ways {
+		t.Run(name, func(t *testing.T) {
+			inOwnProcess(t, func() {
+				const callers, requestSize = 400, 1 << 20
+				portfolio := ministry(3, 1)
+				portfolio.Calendars = append(portfolio.Calendars, Calendar{ID: strings.Repeat("x", requestSize)})
+				call := prepare(portfolio)
+				before := peakMemory(t)
+				atOnce(callers, func(int) { expectEqual(t, call().err, nil) })
+				each := (peakMemory(t) - before) / callers
+				t.Logf("each caller added %d kB, with a request of %d kB", each>>10, requestSize>>10)
+				if each > requestSize/4 {
+					t.Error("it should add less than a quarter of its request")
+				}
+			})
+		})
+	}
 }
