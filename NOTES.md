@@ -26,6 +26,7 @@ They hold from any status that isn't refused.
     many hours as any other free crew.
 13. Where each trade's crews share one calendar, no date, curve, inspection or cause of waiting
     depends on how a tie between crews is broken.
+14. However many call at once, each gets the answer that it would get alone.
 
 ## Other rules
 - A task is built on its prerequisites, and on all that they're built on, in any project. There's no

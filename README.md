@@ -59,7 +59,13 @@ and the causes of waiting. `SimulateJSON` takes and returns the same things as J
 [NOTES.md](NOTES.md) has the rules of the simulation.
 
 One seed is one possible future. For a date to plan by, or to see what another crew would gain, run
-many, as the sample caller does. Goroutines may call at once.
+many, as the sample caller does.
+
+**Any number of goroutines may call at once,** and each gets the answer that it would get alone. One
+call runs on each core, as `GOMAXPROCS` counted them when your program started. A call waits its turn
+just when that many are already running, typed or in JSON, and turns go in order of arrival. So even
+a small call, or one that will be refused, can wait behind large ones. While it waits, it holds no
+thread, and only a few kB beside your request.
 
 Time and memory grow with tasks times days. 20,000 tasks over seven years take about 6 seconds and
 750 MB, or over 2.5 GB if most of them queue for a crew all that time. Time also grows with the
@@ -197,7 +203,7 @@ The compiler also checks that a run can't reach a clock, a file or any randomnes
 The proofs start from the portfolio once it has been read from JSON, and end at the report before
 it's written as JSON. The rest is tested by examples, and the simulation also against a plain model
 on generated portfolios:
-- Reading and writing JSON, and the Go package.
+- Reading and writing JSON, and the Go package, including how calls take turns.
 - Which portfolios are refused for anything but their dates and statuses, and what a refusal says.
   The proofs would hold even if a good one were refused.
 - That handing a run's statuses back doesn't get a portfolio refused, and changes neither how its

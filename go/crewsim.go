@@ -26,10 +26,22 @@ type InputError struct{ Message string }
 
 func (e *InputError) Error() string { return "crewsim: " + e.Message }
 
+// A call holds one of these turns from start to end, and there's one for each core. Go gives every
+// call in C a thread of its own, and dies if it runs out, but a call that waits here needs none.
+var turns = make(chan struct{}, runtime.GOMAXPROCS(0))
+
+func takeTurn() { turns <- struct{}{} }
+func endTurn()  { <-turns }
+
 // Simulate plays the portfolio until all of it is accepted, or to the end of its LastDay.
 // If the portfolio is at fault, the error is an *InputError.
-// Any number of goroutines may call it at once.
+// Any number of goroutines may call it at once. One call runs on each core, as GOMAXPROCS counted
+// them when the program started, and the rest wait their turn.
 func Simulate(portfolio Portfolio) (*Report, error) {
+	// The turn covers the JSON too, so that a call which waits holds no copy of a request or a reply.
+	takeTurn()
+	defer endTurn()
+
 	if err := checkNames(portfolio); err != nil {
 		return nil, err
 	}
@@ -37,7 +49,7 @@ func Simulate(portfolio Portfolio) (*Report, error) {
 	if err != nil {
 		return nil, &InputError{err.Error()}
 	}
-	reply, err := SimulateJSON(request)
+	reply, err := callLibrary(request)
 	if err != nil {
 		return nil, err
 	}
@@ -53,6 +65,13 @@ func Simulate(portfolio Portfolio) (*Report, error) {
 
 // SimulateJSON is Simulate for a portfolio and a report in JSON.
 func SimulateJSON(request []byte) ([]byte, error) {
+	takeTurn()
+	defer endTurn()
+	return callLibrary(request)
+}
+
+// callLibrary is for a caller that holds a turn.
+func callLibrary(request []byte) ([]byte, error) {
 	// The reason for a stopped call belongs to the thread that made it.
 	runtime.LockOSThread()
 	defer runtime.UnlockOSThread()
