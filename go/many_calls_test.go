@@ -3,6 +3,7 @@ package crewsim
 import (
 	"crypto/sha256"
 	"encoding/json"
+	"flag"
 	"fmt"
 	"math"
 	"math/rand/v2"
@@ -28,7 +29,7 @@ func inOwnProcess(t *testing.T, test func()) {
 	}
 	t.Parallel()
 	pattern := "^" + strings.ReplaceAll(t.Name(), "/", "$/^") + "$"
-	child := exec.Command(os.Args[0], "-test.run", pattern, "-test.timeout", "5m", "-test.v")
+	child := exec.Command(os.Args[0], "-test.run", pattern, "-test.timeout", "5m", "-test.v", fmt.Sprint("-callers=", *crowdSize))
 	child.Env = append(os.Environ(), "CREWSIM_TEST="+t.Name(), fmt.Sprint("GOMAXPROCS=", cores))
 	output, err := child.CombinedOutput()
 	switch {
@@ -101,18 +102,20 @@ func peakMemory(t *testing.T) int {
 	return kilobytes << 10
 }
 
-func TestTwoThousandCallersNeedFewThreads(t *testing.T) {
+// This has to be well over the 100 threads. slow/many_calls.sh gives it thousands.
+var crowdSize = flag.Int("callers", 600, "how many call at once in TestManyCallersNeedFewThreads")
+
+func TestManyCallersNeedFewThreads(t *testing.T) {
 	for name, prepare := range ways {
 		t.Run(name, func(t *testing.T) {
 			inOwnProcess(t, func() {
-				const callers = 2000
-				var calls [callers]func() answer
-				var got [callers]answer
+				callers := *crowdSize
+				calls := make([]func() answer, callers)
+				got, alone := make([]answer, callers), make([]answer, callers)
 				for seed := range calls {
 					calls[seed] = prepare(ministry(1, uint64(seed)))
 				}
 				atOnce(callers, func(seed int) { got[seed] = calls[seed]() })
-				var alone [callers]answer
 				for seed, call := range calls {
 					alone[seed] = call()
 					expectEqual(t, alone[seed].err, nil)
@@ -207,15 +210,18 @@ func TestAnyCrowdIsPlayedOneCallToACore(t *testing.T) {
 	})
 }
 
-// The callers share one large request, so what the process gains is what the calls themselves hold.
+// The callers share one large request. So what they take beyond one caller to a core is for waiting.
 func TestAWaitingCallHoldsNoCopyOfItsRequest(t *testing.T) {
 	for name, prepare := range ways {
 		t.Run(name, func(t *testing.T) {
 			inOwnProcess(t, func() {
 				const callers, requestSize = 400, 1 << 20
-				portfolio := ministry(3, 1)
+				portfolio := ministry(2, 1)
 				portfolio.Calendars = append(portfolio.Calendars, Calendar{ID: strings.Repeat("x", requestSize)})
 				call := prepare(portfolio)
+				for range 10 {
+					atOnce(cores, func(int) { call() })
+				}
 				before := peakMemory(t)
 				atOnce(callers, func(int) { expectEqual(t, call().err, nil) })
 				each := (peakMemory(t) - before) / callers
