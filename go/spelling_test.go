@@ -1,0 +1,86 @@
+package crewsim
+
+import (
+	"encoding/json"
+	"fmt"
+	"testing"
+)
+
+// masonry starts on Sunday 6 June, with a mason for each of the crews, and a wall for each of the hours.
+func masonry(crews []string, hours ...int) Portfolio {
+	portfolio := school()
+	portfolio.FirstDay, portfolio.Crews, portfolio.Tasks = "2027-06-06", nil, nil
+	for _, id := range crews {
+		portfolio.Crews = append(portfolio.Crews, Crew{ID: id, Trade: "mason", Calendar: "standard"})
+	}
+	for i := range hours {
+		portfolio.Tasks = append(portfolio.Tasks, Task{ID: fmt.Sprint("wall ", i), Project: "school", Trade: "mason", Hours: hours[i]})
+	}
+	return portfolio
+}
+
+// expectList checks one field of the report, both in JSON and typed. An empty list isn't null.
+func expectList(t *testing.T, portfolio Portfolio, field, want string) {
+	t.Helper()
+	reply, err := SimulateJSON(toJSON(portfolio))
+	expectEqual(t, err, nil)
+	for _, report := range [][]byte{reply, toJSON(mustSimulate(t, portfolio))} {
+		var fields map[string]json.RawMessage
+		expectEqual(t, json.Unmarshal(report, &fields), nil)
+		if got := string(fields[field]); got != want {
+			t.Errorf("%s is `%s`, want `%s`", field, got, want)
+		}
+	}
+}
+
+func TestCrewWithAMisspelledTradeIsPointedOut(t *testing.T) {
+	portfolio := masonry([]string{"A", "B"}, 80, 80)
+	expectEqual(t, mustSimulate(t, portfolio).Projects[0].TrueFinish, "2027-06-17")
+	expectList(t, portfolio, "unneeded_crews", `[]`)
+	expectList(t, portfolio, "unknown_crews", `[]`)
+
+	portfolio.Crews[1].Trade = "Mason"
+	expectEqual(t, mustSimulate(t, portfolio).Projects[0].TrueFinish, "2027-07-01")
+	expectList(t, portfolio, "unneeded_crews", `["B"]`)
+	expectList(t, portfolio, "unknown_crews", `[]`)
+}
+
+// In wallAndRoad, the wall knows crew B, which leaves the road the longer days of crew A.
+func wallAndRoad() Portfolio {
+	portfolio := masonry([]string{"A", "B"}, 408)
+	week := Week{Sunday: 10, Monday: 10, Tuesday: 10, Wednesday: 10, Thursday: 10}
+	portfolio.Calendars = append(portfolio.Calendars, Calendar{ID: "long", Week: week})
+	portfolio.Crews[0].Calendar = "long"
+	portfolio.Projects[0].Priority = 1
+	portfolio.Projects = append(portfolio.Projects, Project{ID: "road", Calendar: "long"})
+	portfolio.Tasks[0].Status = Status{HoursDone: 8, LastCrew: "B"}
+	portfolio.Tasks = append(portfolio.Tasks, Task{ID: "kerb", Project: "road", Trade: "mason", Hours: 400})
+	return portfolio
+}
+
+func TestMisspelledLastCrewIsPointedOut(t *testing.T) {
+	portfolio := wallAndRoad()
+	expectEqual(t, mustSimulate(t, portfolio).Projects[1].TrueFinish, "2027-07-29")
+	expectList(t, portfolio, "unneeded_crews", `[]`)
+	expectList(t, portfolio, "unknown_crews", `[]`)
+
+	portfolio.Tasks[0].Status.LastCrew = "b"
+	expectEqual(t, mustSimulate(t, portfolio).Projects[1].TrueFinish, "2027-08-12")
+	expectList(t, portfolio, "unneeded_crews", `[]`)
+	expectList(t, portfolio, "unknown_crews", `["b"]`)
+}
+
+func TestCrewsArePointedOutOnceAndAsListed(t *testing.T) {
+	portfolio := masonry([]string{"A", "R", "P"}, 8, 8, 8, 8)
+	portfolio.Crews[1].Trade, portfolio.Crews[2].Trade = "roofer", "painter"
+	for i, id := range []string{"Z", "P", "Y", "Z"} {
+		portfolio.Tasks[i].Status.LastCrew = id
+	}
+	report := mustSimulate(t, portfolio)
+	expectEqual(t, report.Projects[0].TrueFinish, "2027-06-09")
+	for _, task := range report.Tasks {
+		expectEqual(t, task.Status.LastCrew, "A")
+	}
+	expectList(t, portfolio, "unneeded_crews", `["R","P"]`)
+	expectList(t, portfolio, "unknown_crews", `["Z","Y"]`)
+}
