@@ -1,8 +1,11 @@
 package crewsim
 
 import (
+	"bytes"
 	"encoding/json"
+	"errors"
 	"fmt"
+	"reflect"
 	"testing"
 )
 
@@ -83,4 +86,28 @@ func TestCrewsArePointedOutOnceAndAsListed(t *testing.T) {
 	}
 	expectList(t, portfolio, "unneeded_crews", `["R","P"]`)
 	expectList(t, portfolio, "unknown_crews", `["Z","Y"]`)
+}
+
+// Each name in a portfolio is misspelled in turn, including those in fields that are added later.
+// The samples have no defects, since a task's id decides its draws.
+func TestNoMisspelledNameChangesAReportInSilence(t *testing.T) {
+	const typo = "~"
+	twoWalls := func() Portfolio { return masonry([]string{"A", "B"}, 80, 80) }
+	for _, sample := range []func() Portfolio{school, twoWalls, wallAndRoad} {
+		right := sample()
+		want := toJSON(mustSimulate(t, right))
+		for i, name := range namesIn(reflect.ValueOf(&right)) {
+			portfolio := sample()
+			*namesIn(reflect.ValueOf(&portfolio))[i] += typo
+			report, err := Simulate(portfolio)
+			if errors.As(err, new(*InputError)) {
+				continue
+			}
+			got := toJSON(report)
+			isPointedOut := bytes.Contains(got, []byte(`_crews":["`))
+			if !isPointedOut && !bytes.Equal(bytes.ReplaceAll(got, []byte(typo), nil), want) {
+				t.Errorf("misspelling name %d (%s) changes the report, and nothing says so", i, *name)
+			}
+		}
+	}
 }
