@@ -101,6 +101,14 @@ on it**. If that crew isn't among them, or there's none, it gets the first liste
 
 Where each trade's crews share one calendar, this only decides who does the work, and not when.
 
+## Spotting a misspelled crew
+Ids and trades are compared exactly. Crews can be spare, and can leave, so a portfolio with such a
+slip is still played, and its dates may be wrong. Look at these lists before you trust them. They're
+in every report, and may be empty.
+
+- **`unneeded_crews`** has each crew whose trade no task has, in the order listed. It stood idle, as a
+  crew does with `Mason` for `mason`. A task counts even if it's accepted.
+
 ## Starting from where the work stands
 Give a task a `Status` to say where it stood on the evening before `FirstDay`. A task without one
 hasn't begun. If `portfolio` is the school above, this plays it on from 4 July:

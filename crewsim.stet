@@ -48,6 +48,7 @@ pub fn simulate(input: Portfolio) -> Report fails Problem uses nothing {
       and board.has_no_date_before(start, 1900)
   }
 
+  claim if succeeds { input.are_unneeded_crews(result.unneeded_crews) }
   claim if succeeds { result.has_no_double_booking() }
   claim if succeeds {
     every project in result.projects { project.is_cautious() }
@@ -57,7 +58,7 @@ pub fn simulate(input: Portfolio) -> Report fails Problem uses nothing {
   hidden = Defects.plant(input, checked)
   opening = starting_board(input, checked)
   history = simulation.play(checked, hidden, opening, input.first_day, input.last_day)
-  played = Report(checked, history)
+  played = Report(input, checked, history)
   proof report.projects_are_cautious(checked, hidden, history, played)
   played
 }

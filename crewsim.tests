@@ -1,5 +1,5 @@
 import ./src/report { Report, TaskReport }
-import ./src/samples { date, in_clinic, portfolio_of, task }
+import ./src/samples { crew, date, in_clinic, portfolio_of, task }
 
 // One line for each period, with the days of the month that it covers.
 fn diary(task_report: TaskReport) -> List<Text> {
@@ -149,4 +149,13 @@ test "work that never passes, or is never inspected, runs to the last day" {
   played = simulate(input)
   expect not played.is_complete and played.last_day == input.last_day
   expect played.projects[0].accepted is none
+}
+
+test "a crew is needed by a task of its trade, even one that's accepted" {
+  done = date("2027-01-02")
+  status = portfolio.Status { hours_done: 8, finished_on: done, accepted_on: done }
+  var input = portfolio_of([portfolio.Task { ..task("wall", 8), status }])
+  input.crews = [crew("z", "roofer"), crew("masons"), crew("a", "mason "), crew("y", "roofer")]
+  expect simulate(input).unneeded_crews == ["z", "a", "y"]
+  expect simulate(Portfolio { ..input, tasks: [] }).unneeded_crews == ["z", "masons", "a", "y"]
 }

@@ -11,6 +11,9 @@ type Report struct {
 	Tasks    []TaskReport    `json:"tasks"`
 	// Inspections are in order of date.
 	Inspections []InspectionReport `json:"inspections"`
+	// UnneededCrews has the ID of each crew whose Trade no task has, in the portfolio's order.
+	// Such a crew is spare, or its trade is misspelled. A task counts even if it's accepted.
+	UnneededCrews []string `json:"unneeded_crews"`
 }
 
 // A ProjectReport has a project's progress. A date that wasn't reached is empty.

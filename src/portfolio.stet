@@ -186,6 +186,14 @@ fn Status.fault(self, hours: Hours, first_day: Date) -> (Text, Text)? {
   none
 }
 
+// The crews whose trade no task has. They aren't refused, since a crew may just be spare.
+pub fn Portfolio.unneeded_crews(self) -> List<Id> {
+  claim @are_unneeded_crews(result)
+
+  needed = Set.of(@tasks.map(task => task.trade))
+  @crews.filter(crew => not needed.has(crew.trade)).map(crew => crew.id)
+}
+
 // The secrets are the seed and each task's odds of a defect.
 pub spec fn Portfolio.differs_only_in_secrets_from(self, other: Portfolio) -> Bool {
   identical(other, Portfolio { ..self, seed: other.seed, tasks: other.tasks })

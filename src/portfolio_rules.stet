@@ -1,4 +1,5 @@
-// Which dates and statuses a portfolio may have. Only proofs use these.
+// Which dates and statuses a portfolio may have, and which of its crews are pointed out. Only
+// proofs use these.
 
 part of portfolio
 
@@ -46,4 +47,9 @@ pub spec fn Status.is_possible(self, hours: Int, first_day: Date) -> Bool {
     and if @accepted_on is some(accepted) {
       @finished_on is some(finished) and finished <= accepted < first_day
     }
+}
+
+// They're the ids of just the crews whose trade no task has, in the order listed.
+pub spec fn Portfolio.are_unneeded_crews(self, ids: [Id]) -> Bool {
+  ids == @crews.filter(crew => @tasks.all(task => task.trade != crew.trade)).map(crew => crew.id)
 }

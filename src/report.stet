@@ -9,7 +9,7 @@ import ./defects { Defects }
 import ./dispatch { Activity }
 import ./inspection { Inspection }
 import ./plan { Plan }
-import ./portfolio { Status }
+import ./portfolio { Id, Portfolio, Status }
 import ./simulation { History, is_accounted_for, is_all_accepted }
 import ./timeline { days_of }
 
@@ -24,6 +24,8 @@ pub data Report is Json {
   tasks: List<TaskReport>,
   // In order of date.
   inspections: List<InspectionReport>,
+  // The crews whose trade no task has, which may be misspelled.
+  unneeded_crews: List<Id>,
 }
 
 pub data ProjectReport is Json {
@@ -90,11 +92,12 @@ pub data InspectionReport is Json {
 
 pub data Reopened is Json { task: Text, hours_lost: Int }
 
-pub fn Report.new(plan: Plan, history: History) -> Report {
+pub fn Report.new(input: Portfolio, plan: Plan, history: History) -> Report {
   proved require history.is_run_of(plan), history.curves.size == plan.projects.size
   proved require is_accounted_for(history.timelines, history.diary.size), plan.names_crews_apart()
   claim result.tells(plan, history)
   claim result.has_no_double_booking()
+  claim input.are_unneeded_crews(result.unneeded_crews)
 
   as_listed =
     List.filled_by(plan.tasks.size, index => index).sorted_by(index => plan.tasks[index].position)
@@ -116,6 +119,7 @@ pub fn Report.new(plan: Plan, history: History) -> Report {
     ),
     tasks,
     inspections: history.inspections.map(held => inspection_report(plan, held)),
+    unneeded_crews: input.unneeded_crews(),
   }
 }
 

@@ -257,6 +257,11 @@ fn expect_same_projects(played: Report, model: Model) {
   }
 }
 
+fn expect_same_crews_pointed_out(played: Report, input: Portfolio) {
+  spare = input.crews.filter(crew => not input.tasks.any(task => task.trade == crew.trade))
+  expect played.unneeded_crews == spare.map(crew => crew.id)
+}
+
 test "the library agrees with the plain model" (seed: u64) {
   input = random_portfolio(seed)
   played = simulate(input)
@@ -265,6 +270,7 @@ test "the library agrees with the plain model" (seed: u64) {
   expect played.is_complete == model.jobs.all((_, job) => job.accepted_on is not none)
   expect_same_tasks(played, model)
   expect_same_projects(played, model)
+  expect_same_crews_pointed_out(played, input)
 }
 
 fn without_crews(days: [Period]) -> List<Period> { days.map(day => Period { ..day, crew: none }) }
