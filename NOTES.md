@@ -1,9 +1,7 @@
 # Notes
 
 ## Open questions about the spec
-- Should a status be refused if its `last_crew` isn't in the portfolio? Other unknown ids are. For now
-  it's played, since the office can hand statuses back with a crew taken off the list today, and
-  that has to keep working. So a misspelled `last_crew` goes unnoticed, and just never wins a tie.
+None.
 
 ## Rules that must always hold
 They hold from any status that isn't refused.
@@ -43,6 +41,8 @@ They hold from any status that isn't refused.
 - A status has the task's `last_crew`, or a resumed run would change hands where an unbroken one
   doesn't. It's optional. One that names a crew of another trade, or one that isn't in the portfolio,
   never wins a tie, and stays in the status until another crew works on the task.
+- A `last_crew` that's a listed crew of another trade isn't in `unknown_crews`. A crew isn't in
+  `unneeded_crews` if any task has its trade, even if it never works.
 - A crew that finishes early does nothing more that day. The next task can start the day after.
 - The summer limit is a cap on a day's outdoor hours, by default 5 from 15 June to 15 September. It's
   the same for all, so a 12-hour day loses 7 hours, and a night crew isn't exempt.

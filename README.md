@@ -108,6 +108,9 @@ in every report, and may be empty.
 
 - **`unneeded_crews`** has each crew whose trade no task has, in the order listed. It stood idle, as a
   crew does with `Mason` for `mason`. A task counts even if it's accepted.
+- **`unknown_crews`** has each `last_crew` in your statuses that isn't among the crews, such as `b` for
+  `B`. It won no tie, which can move another project's finish. Each id appears once, in the order of
+  the first task that names it, even if that task is accepted or gets another crew.
 
 ## Starting from where the work stands
 Give a task a `Status` to say where it stood on the evening before `FirstDay`. A task without one
@@ -203,6 +206,8 @@ statuses. They take as given what's listed under "What's only tested", such as h
   `last_day`.
 - **Limits.** No run is begun that could play more than 11,001 days, or that has a date
   before 1900. The check of dates refuses just those, and ranges that end before they begin.
+- **Crews pointed out.** `unneeded_crews` and `unknown_crews` have just the ids described above, in
+  that order.
 - **Input.** What's played has the caller's tasks, hours, prerequisites, trades and calendars.
 
 The compiler also checks that a run can't reach a clock, a file or any randomness but the seed.

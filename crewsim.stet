@@ -49,6 +49,7 @@ pub fn simulate(input: Portfolio) -> Report fails Problem uses nothing {
   }
 
   claim if succeeds { input.are_unneeded_crews(result.unneeded_crews) }
+  claim if succeeds { input.are_unknown_crews(result.unknown_crews) }
   claim if succeeds { result.has_no_double_booking() }
   claim if succeeds {
     every project in result.projects { project.is_cautious() }

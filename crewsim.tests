@@ -159,3 +159,19 @@ test "a crew is needed by a task of its trade, even one that's accepted" {
   expect simulate(input).unneeded_crews == ["z", "a", "y"]
   expect simulate(Portfolio { ..input, tasks: [] }).unneeded_crews == ["z", "masons", "a", "y"]
 }
+
+test "an unknown last crew is listed by the caller's order and not by rank, even on accepted work" {
+  done = date("2027-01-02")
+  var input = portfolio_of([task("wall", 8), in_clinic(task("ward", 16)), task("path", 8)])
+  input.crews.push(crew("welders", "welder"))
+  input.tasks[0].status = portfolio.Status {
+    hours_done: 8,
+    finished_on: done,
+    accepted_on: done,
+    last_crew: "z",
+  }
+
+  input.tasks[1].status = portfolio.Status { last_crew: "Masons" }
+  input.tasks[2].status = portfolio.Status { last_crew: each("z", "welders") }
+  expect simulate(input).unknown_crews == ["z", "Masons"]
+}

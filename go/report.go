@@ -14,6 +14,9 @@ type Report struct {
 	// UnneededCrews has the ID of each crew whose Trade no task has, in the portfolio's order.
 	// Such a crew is spare, or its trade is misspelled. A task counts even if it's accepted.
 	UnneededCrews []string `json:"unneeded_crews"`
+	// UnknownCrews has each LastCrew in the given statuses that isn't among the portfolio's Crews,
+	// once, in the order of the first task that names it. Such a crew has left, or is misspelled.
+	UnknownCrews []string `json:"unknown_crews"`
 }
 
 // A ProjectReport has a project's progress. A date that wasn't reached is empty.

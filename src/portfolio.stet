@@ -194,6 +194,29 @@ pub fn Portfolio.unneeded_crews(self) -> List<Id> {
   @crews.filter(crew => not needed.has(crew.trade)).map(crew => crew.id)
 }
 
+// The last crews that aren't in the portfolio. They aren't refused, since a crew may have left.
+pub fn Portfolio.unknown_crews(self) -> List<Id> {
+  claim @are_unknown_crews(result)
+
+  var seen = Set.of(@crews.map(crew => crew.id)), unknown = List<Id>()
+  for position, task in @tasks {
+    invariant every id in seen { @has_crew(id) or unknown.has(id) }
+    invariant every crew in @crews { seen.has(crew.id) }
+    invariant every i in 0..position {
+      if @tasks[i].status?.last_crew is some(id) { seen.has(id) }
+    }
+
+    invariant every id in unknown { @first_to_name(id) < position and not @has_crew(id) }
+    invariant every i, id in unknown {
+      every j in 0..i { @first_to_name(unknown[j]) < @first_to_name(id) }
+    }
+
+    if task.status?.last_crew is some(id) and seen.add(id) { unknown.push(id) }
+  }
+
+  unknown
+}
+
 // The secrets are the seed and each task's odds of a defect.
 pub spec fn Portfolio.differs_only_in_secrets_from(self, other: Portfolio) -> Bool {
   identical(other, Portfolio { ..self, seed: other.seed, tasks: other.tasks })

@@ -53,3 +53,23 @@ pub spec fn Status.is_possible(self, hours: Int, first_day: Date) -> Bool {
 pub spec fn Portfolio.are_unneeded_crews(self, ids: [Id]) -> Bool {
   ids == @crews.filter(crew => @tasks.all(task => task.trade != crew.trade)).map(crew => crew.id)
 }
+
+// They're just the last crews that aren't among the crews, once each, in the order first named.
+pub spec fn Portfolio.are_unknown_crews(self, ids: [Id]) -> Bool {
+  (every id in ids { @first_to_name(id) < @tasks.size and not @has_crew(id) })
+    and (every task in @tasks {
+      if task.status?.last_crew is some(id) { @has_crew(id) or ids.has(id) }
+    })
+    and every i, id in ids {
+      every j in 0..i { @first_to_name(ids[j]) < @first_to_name(id) }
+    }
+}
+
+pub spec fn Portfolio.has_crew(self, id: Id) -> Bool {
+  any crew in @crews { crew.id == id }
+}
+
+// Where the first task with this last crew is listed, or the number of tasks if there's none.
+pub spec fn Portfolio.first_to_name(self, id: Id) -> Int {
+  @tasks.find_where(task => task.status?.last_crew == id) else @tasks.size
+}

@@ -26,6 +26,8 @@ pub data Report is Json {
   inspections: List<InspectionReport>,
   // The crews whose trade no task has, which may be misspelled.
   unneeded_crews: List<Id>,
+  // The last crews in the caller's statuses that aren't in the portfolio, which may be too.
+  unknown_crews: List<Id>,
 }
 
 pub data ProjectReport is Json {
@@ -98,6 +100,7 @@ pub fn Report.new(input: Portfolio, plan: Plan, history: History) -> Report {
   claim result.tells(plan, history)
   claim result.has_no_double_booking()
   claim input.are_unneeded_crews(result.unneeded_crews)
+  claim input.are_unknown_crews(result.unknown_crews)
 
   as_listed =
     List.filled_by(plan.tasks.size, index => index).sorted_by(index => plan.tasks[index].position)
@@ -120,6 +123,7 @@ pub fn Report.new(input: Portfolio, plan: Plan, history: History) -> Report {
     tasks,
     inspections: history.inspections.map(held => inspection_report(plan, held)),
     unneeded_crews: input.unneeded_crews(),
+    unknown_crews: input.unknown_crews(),
   }
 }
 

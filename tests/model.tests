@@ -260,6 +260,14 @@ fn expect_same_projects(played: Report, model: Model) {
 fn expect_same_crews_pointed_out(played: Report, input: Portfolio) {
   spare = input.crews.filter(crew => not input.tasks.any(task => task.trade == crew.trade))
   expect played.unneeded_crews == spare.map(crew => crew.id)
+
+  named = input.tasks.filter_map(task => task.status?.last_crew)
+  var strangers = List<portfolio.Id>()
+  for id in named {
+    if not input.crews.any(crew => crew.id == id) { strangers.push_unique(id) }
+  }
+
+  expect played.unknown_crews == strangers
 }
 
 test "the library agrees with the plain model" (seed: u64) {
