@@ -68,6 +68,24 @@ pub fn with_like_crews(input: Portfolio) -> Portfolio {
   Portfolio { ..input, crews }
 }
 
+// Most of its work starts out accepted, whatever that's built on.
+pub fn late_portfolio(seed: u64) -> Portfolio {
+  var input = random_portfolio(seed), rng = random.new(input.seed)
+  eve = later(input.first_day, -1)
+  for edit task in input.tasks {
+    if rng.chance(0.8) {
+      last_crew = task.status?.last_crew
+      task.status = Status { hours_done: task.hours, finished_on: eve, accepted_on: eve, last_crew }
+    }
+  }
+
+  input
+}
+
+pub fn without_trade(input: Portfolio, trade: Str) -> Portfolio {
+  Portfolio { ..input, crews: input.crews.filter(crew => crew.trade != trade) }
+}
+
 fn random_calendar(edit rng: Rng, id: Str, first_day: Date) -> Calendar {
   hours = List.filled_by(7, _ => [0, 4, 8, 8, 10, 24][rng.below(6)])
   week = Week {

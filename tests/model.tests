@@ -7,7 +7,7 @@ import time { Date }
 import /crewsim { simulate }
 import /src/portfolio { Portfolio, Status, Task }
 import /src/report { Cause, InspectionReport, Period, Reopened, Report }
-import ./generator { random_portfolio, with_like_crews }
+import ./generator { late_portfolio, random_portfolio, with_like_crews, without_trade }
 
 data Job {
   task: Task,
@@ -279,6 +279,43 @@ test "the library agrees with the plain model" (seed: u64) {
   expect_same_tasks(played, model)
   expect_same_projects(played, model)
   expect_same_crews_pointed_out(played, input)
+}
+
+// The first task that has no crew, though it or something that it's built on isn't accepted.
+fn first_stranded(input: Portfolio) -> Task? {
+  open = input.tasks.filter(task => task.status?.accepted_on is none)
+  input.tasks.first_where(task => {
+    input.crews.all(crew => crew.trade != task.trade)
+      and open.any(lower => is_built_on(input, task, lower.id))
+  })
+}
+
+test "a trade's crews can leave just when none of its work can be reopened" (seed: u64) {
+  staffed = late_portfolio(seed)
+  for crew in staffed.crews {
+    input = without_trade(staffed, crew.trade)
+    if first_stranded(input) is some(task) {
+      expect simulate(input) fails :no_crew(task.trade, task.id)
+    } else {
+      played = simulate(input)
+      expect_same_crews_pointed_out(played, input)
+      expect played == Report {
+        ..simulate(staffed),
+        unneeded_crews: played.unneeded_crews,
+        unknown_crews: played.unknown_crews,
+      }
+    }
+  }
+}
+
+test "the generated portfolios have accepted work that can lose its crews, and some that can't" {
+  inputs = List.filled_by(100, seed => without_trade(late_portfolio(u64(seed)), "trade 0"))
+  expect inputs.count(input => first_stranded(input)?.status?.accepted_on is not none) >= 10
+  expect inputs.count(input => {
+    first_stranded(input) is none
+      and input.tasks.any(task => task.trade == "trade 0")
+      and input.tasks.any(task => task.status?.accepted_on is none)
+  }) >= 5
 }
 
 fn without_crews(days: [Period]) -> List<Period> { days.map(day => Period { ..day, crew: none }) }
