@@ -1,6 +1,7 @@
 package crewsim
 
 import (
+	"fmt"
 	"slices"
 	"testing"
 )
@@ -47,5 +48,22 @@ func TestLastCrewOfATradeCanNotLeaveWhileItsWorkCouldBeReopened(t *testing.T) {
 	expectCurves(t, portfolio, 56, 64)
 
 	portfolio.Tasks[3].Status.AcceptedOn = ""
+	expectBothRefuse(t, portfolio, noDiggers)
+}
+
+// Nothing may recurse along prerequisites, since a call from Go has a small stack.
+func TestOpenWorkIsFoundUnderALongChain(t *testing.T) {
+	const length = 100_000
+	portfolio := afterTheDig()
+	accepted := portfolio.Tasks[0].Status
+	for i := range length {
+		id := fmt.Sprint(i)
+		portfolio.Tasks[len(portfolio.Tasks)-1].Prerequisites = []string{id}
+		portfolio.Tasks = append(portfolio.Tasks, Task{ID: id, Project: "school", Trade: "mason", Hours: 16, Status: accepted})
+	}
+	portfolio.Tasks[0].Prerequisites = []string{"0"}
+	expectCurves(t, portfolio, 16*length+24, 16*length+32)
+
+	portfolio.Tasks[len(portfolio.Tasks)-1].Status.AcceptedOn = ""
 	expectBothRefuse(t, portfolio, noDiggers)
 }

@@ -14,7 +14,7 @@ pub data Plan {
   crews: List<Crew>,
   // Finds a task's last crew, so that picking one compares no text.
   crew_indexes: Map<Text, Size>,
-  // The crews of each trade, in the caller's order.
+  // The crews of each trade, in the caller's order. A trade whose work is over may have none.
   trades: List<List<Size>>,
   projects: List<Project>,
   // In the order in which they get crews, which also puts each after its prerequisites.
@@ -94,6 +94,7 @@ fn checked(input: Portfolio) -> Plan {
     calendar: calendar_ids.find(project.calendar, :project, project.id),
   })
 
+  open_tasks = input.open_tasks()
   var tasks = List<Task>(), total_hours = 0
   for position, task in input.tasks {
     invariant tasks.size == position and every i, known in tasks {
@@ -109,7 +110,12 @@ fn checked(input: Portfolio) -> Plan {
 
     // Every later sum of hours is at most this one, or at most the hours that were worked.
     total_hours = total_hours.checked_add(task.hours) else fail Problem.too_many_hours
-    trade = trade_indexes.get(task.trade) else fail Problem.no_crew(task.trade, task.id)
+    trade = trade_indexes.get_or_insert(task.trade, trades.size)
+    if trade == trades.size { trades.push([]) }
+    if trades[trade].is_empty() and open_tasks.has(task.id) {
+      fail Problem.no_crew(task.trade, task.id)
+    }
+
     tasks.push(Task {
       id: task.id,
       position,

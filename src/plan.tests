@@ -1,4 +1,4 @@
-import ./samples { crew, in_clinic, portfolio_of, task }
+import ./samples { crew, date, in_clinic, portfolio_of, task }
 
 fn ranking(input: Portfolio) -> List<Text> { Plan(input).tasks.map(ranked_task => ranked_task.id) }
 
@@ -85,4 +85,25 @@ test "the hours have to fit in an Int" {
   huge = task("a", Int.max_value() - 1)
   expect ranking(portfolio_of([huge, task("b", 1, ["a"])])) == ["a", "b"]
   expect Plan(portfolio_of([huge, task("b", 2)])) fails :too_many_hours
+}
+
+fn accepted_dig(id: Str, after: List<portfolio.Id> = []) -> portfolio.Task {
+  done = date("2027-01-02")
+  status = portfolio.Status { hours_done: 8, finished_on: done, accepted_on: done }
+  portfolio.Task { ..task(id, 8, after), trade: "earthworks", status }
+}
+
+test "work that could be reopened from another project needs a crew, even with no odds of it" {
+  input = portfolio_of([accepted_dig("a"), accepted_dig("b", ["c"]), in_clinic(task("c", 8))])
+  expect Plan(input) fails :no_crew("earthworks", "b")
+}
+
+test "a missing crew is reported ahead of a later task's fault, and of a circle" {
+  later = each(task("b", 8, ["nothing"]), task("b", 8, ["a"]), task("b", Int.max_value()))
+  expect Plan(portfolio_of([accepted_dig("a", ["b"]), later])) fails :no_crew("earthworks", "a")
+}
+
+test "accepted work with no crew still needs prerequisites that exist, and no circle" {
+  expect Plan(portfolio_of([accepted_dig("a", ["b"])])) fails :unknown(:task, "b", :task, "a")
+  expect Plan(portfolio_of([accepted_dig("a", ["a"])])) fails :cycle(["a"])
 }

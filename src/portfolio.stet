@@ -2,6 +2,7 @@
 
 part portfolio_rules
 
+import graph
 import json { Json }
 import time { Date }
 import ./calendar { Calendar, HotSeason, midday_ban }
@@ -184,6 +185,21 @@ fn Status.fault(self, hours: Hours, first_day: Date) -> (Text, Text)? {
   }
 
   none
+}
+
+// The tasks that don't start out accepted, and all that's built on them. No other can be reopened.
+// This comes before the ids are checked, so it has to allow for unknown ones, and for a circle.
+pub fn Portfolio.open_tasks(self) -> Set<Id> {
+  var unaccepted = List<Id>(), accepted_above = Map<Id, List<Id>>()
+  for task in @tasks {
+    if task.status?.accepted_on is none {
+      unaccepted.push(task.id)
+    } else {
+      for id in task.prerequisites { accepted_above.get_or_insert(id, []).push(task.id) }
+    }
+  }
+
+  graph.reachable(unaccepted, id => accepted_above.get(id) else [])
 }
 
 // The crews whose trade no task has. They aren't refused, since a crew may just be spare.
