@@ -31,6 +31,13 @@ pub fn simulate(input: Portfolio) -> Report fails Problem uses nothing {
     board.has_the_statuses(input, planned, start)
   }
 
+  // A task whose trade has no crew begins where nothing can reopen it.
+  claim before simulation.play(planned, _, start, _, _) {
+    every index, task in planned.tasks {
+      if planned.trades[task.trade].is_empty() { simulation.is_over(planned, start, index) }
+    }
+  }
+
   // A run that could take more than 11,001 days is never begun.
   claim before simulation.play(_, _, _, first_day, last_day) {
     time.days_between(first_day, last_day) + 1 <= 11_001

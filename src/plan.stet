@@ -52,6 +52,7 @@ pub data Task {
 
 pub fn Plan.new(input: Portfolio) -> Plan {
   claim if succeeds { result.stands_for(input) and result.names_crews_apart() }
+  claim if succeeds { result.has_crews_for(input) }
   claim if succeeds { input.has_playable_dates() and input.has_possible_statuses() }
 
   input.check_dates()
@@ -69,6 +70,7 @@ pub proof fn secrets_are_left_out(one: Portfolio, other: Portfolio) {
 
 fn checked(input: Portfolio) -> Plan {
   claim if succeeds { result.stands_for(input) and result.names_crews_apart() }
+  claim if succeeds { result.has_crews_for(input) }
 
   calendar_ids = Ids(:calendar, input.calendars.map(calendar => calendar.id))
   project_ids = Ids(:project, input.projects.map(project => project.id))
@@ -97,6 +99,12 @@ fn checked(input: Portfolio) -> Plan {
   open_tasks = input.open_tasks()
   var tasks = List<Task>(), total_hours = 0
   for position, task in input.tasks {
+    invariant are_grouped(input.crews, trades, trade_indexes)
+    invariant every known in tasks {
+      known.trade < trades.size
+        and if open_tasks.has(known.id) { not trades[known.trade].is_empty() }
+    }
+
     invariant tasks.size == position and every i, known in tasks {
       known.position == i
         and known.has_terms_of(input.tasks[i])
@@ -130,7 +138,7 @@ fn checked(input: Portfolio) -> Plan {
     })
   }
 
-  Plan {
+  planned = Plan {
     hot_season: input.hot_season,
     calendars: input.calendars,
     crews,
@@ -139,6 +147,9 @@ fn checked(input: Portfolio) -> Plan {
     projects,
     tasks: ranked(tasks, input.projects.map(project => project.priority)),
   }
+
+  proof only_open_tasks_need_crews(planned, input, open_tasks)
+  planned
 }
 
 // Task `upper` is `lower`, or has it as a prerequisite, directly or through others.

@@ -56,6 +56,48 @@ pub spec fn Plan.names_crews_apart(self) -> Bool {
   }
 }
 
+// A task whose trade has no crew starts out accepted, and so does all that it's built on.
+pub spec fn Plan.has_crews_for(self, input: Portfolio) -> Bool {
+  every upper, task in @tasks {
+    every lower, under in @tasks {
+      if @trades[task.trade].is_empty() and @is_built_on(upper, lower) {
+        input.tasks.get(under.position)?.status?.accepted_on is not none
+      }
+    }
+  }
+}
+
+proof fn only_open_tasks_need_crews(plan: Plan, input: Portfolio, open_tasks: Set<Id>) {
+  require plan.stands_for(input), input.has_no_open_task_outside(open_tasks)
+  require every task in plan.tasks {
+    if open_tasks.has(task.id) { not plan.trades[task.trade].is_empty() }
+  }
+
+  claim plan.has_crews_for(input)
+
+  marks_cover_what_is_built_on(
+    plan,
+    plan.tasks.map(task => open_tasks.has(task.id)),
+    plan.tasks.size,
+  )
+}
+
+// Marks that pass from each prerequisite to its task reach all that's built on a marked one.
+pub proof fn marks_cover_what_is_built_on(plan: Plan, is_marked: [Bool], count: Size) {
+  require is_marked.size == plan.tasks.size, count <= plan.tasks.size
+  require every i, task in plan.tasks {
+    every earlier in task.prerequisites { is_marked[i] or not is_marked[earlier] }
+  }
+
+  claim every upper in 0..count {
+    every lower in 0..plan.tasks.size {
+      if plan.is_built_on(upper, lower) and is_marked[lower] { is_marked[upper] }
+    }
+  }
+
+  if count > 0 { marks_cover_what_is_built_on(plan, is_marked, count - 1) }
+}
+
 pub spec fn Plan.has_no_date_before(self, year: Int) -> Bool {
   (every task in @tasks {
     if task.earliest_start is some(start) { start.year >= year }

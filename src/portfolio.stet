@@ -190,8 +190,20 @@ fn Status.fault(self, hours: Hours, first_day: Date) -> (Text, Text)? {
 // The tasks that don't start out accepted, and all that's built on them. No other can be reopened.
 // This comes before the ids are checked, so it has to allow for unknown ones, and for a circle.
 pub fn Portfolio.open_tasks(self) -> Set<Id> {
+  claim @has_no_open_task_outside(result)
+
   var unaccepted = List<Id>(), accepted_above = Map<Id, List<Id>>()
-  for task in @tasks {
+  for position, task in @tasks {
+    invariant every known in @tasks[..position] {
+      if known.status?.accepted_on is none {
+        unaccepted.has(known.id)
+      } else {
+        every id in known.prerequisites {
+          accepted_above.get(id) is some(above) and above.has(known.id)
+        }
+      }
+    }
+
     if task.status?.accepted_on is none {
       unaccepted.push(task.id)
     } else {

@@ -1,5 +1,5 @@
-// Which dates and statuses a portfolio may have, and which of its crews are pointed out. Only
-// proofs use these.
+// Which dates and statuses a portfolio may have, which of its tasks need a crew, and which of its
+// crews are pointed out. Only proofs use these.
 
 part of portfolio
 
@@ -47,6 +47,15 @@ pub spec fn Status.is_possible(self, hours: Int, first_day: Date) -> Bool {
     and if @accepted_on is some(accepted) {
       @finished_on is some(finished) and finished <= accepted < first_day
     }
+}
+
+// Any task that isn't among the ids starts out accepted, and its prerequisites aren't among them.
+pub spec fn Portfolio.has_no_open_task_outside(self, ids: Set<Id>) -> Bool {
+  every task in @tasks {
+    if not ids.has(task.id) {
+      task.status?.accepted_on is not none and every id in task.prerequisites { not ids.has(id) }
+    }
+  }
 }
 
 // They're the ids of just the crews whose trade no task has, in the order listed.
