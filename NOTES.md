@@ -25,6 +25,7 @@ They hold from any status that isn't refused.
 13. Where each trade's crews share one calendar, no date, curve, inspection or cause of waiting
     depends on how a tie between crews is broken.
 14. However many call at once, each gets the answer that it would get alone.
+15. No run is played in which a task could need a trade that no crew has.
 
 ## Other rules
 - A task is built on its prerequisites, and on all that they're built on, in any project. There's no
@@ -86,10 +87,11 @@ They hold from any status that isn't refused.
   is finished on the first day.
 - If play stops at `last_day`, a project can be accepted and have no true finish, because it stands
   on another project's hidden defect.
-- A portfolio is refused for a repeated or unknown id, a circle of prerequisites, a trade that no
-  crew has, a value out of range, text that isn't UTF-8 or an unknown JSON field. Calendars that
-  never overlap aren't refused: the task waits until `last_day`, and its days say why. Nor is an
-  unknown `last_crew`.
+- A portfolio is refused for a repeated or unknown id, a circle of prerequisites, a task that needs a
+  trade that no crew has, a value out of range, text that isn't UTF-8 or an unknown JSON field.
+  Calendars that never overlap aren't refused: the task waits until `last_day`, and its days say why.
+- A refusal for a missing crew names the first listed task that needs one. An unknown prerequisite
+  or a circle of accepted tasks doesn't make a task need one, and is refused for itself.
 - A date before 1900 is reported ahead of a run that's too long, a range that ends before it begins,
   or any other fault in a status. A Hijri date that no Gregorian year has, such as 1449-02-30, is
   refused as not being a date.

@@ -139,6 +139,11 @@ from 1900 on. They needn't fit the calendars or the inspection delay, and work m
 prerequisites. A refusal gives the task's id and the field. A `last_crew` that isn't among the
 portfolio's crews of the task's trade never wins a tie, and is kept until another crew works on it.
 
+**A trade's last crew can leave when its work is over.** A task needs no crew if it can never be
+reopened: it starts out accepted, and so does everything that it's built on, directly or not, in any
+project. It's played just as if a crew of its trade were listed. Any other task whose trade no crew
+has is refused, whatever the seed and the odds of a defect.
+
 Both curves count the hours from before the run, and a project whose tasks all start out finished
 can have dates before `first_day`. Periods, waiting days, hours worked, hours lost to heat and the
 list of inspections cover only the days played.
@@ -206,6 +211,8 @@ statuses. They take as given what's listed under "What's only tested", such as h
   `last_day`.
 - **Limits.** No run is begun that could play more than 11,001 days, or that has a date
   before 1900. The check of dates refuses just those, and ranges that end before they begin.
+- **Crews that have left.** A task whose trade no crew has starts out accepted, as does all that
+  it's built on. It's done on every day, whatever else fails.
 - **Crews pointed out.** `unneeded_crews` and `unknown_crews` have just the ids described above, in
   that order.
 - **Input.** What's played has the caller's tasks, hours, prerequisites, trades and calendars.
@@ -219,6 +226,8 @@ on generated portfolios:
 - Reading and writing JSON, and the Go package, including how calls take turns.
 - Which portfolios are refused for anything but their dates and statuses, and what a refusal says.
   The proofs would hold even if a good one were refused.
+- That work which can never be reopened is played without a crew, and gets the report that it would
+  with one, apart from the two lists of crews.
 - That handing a run's statuses back doesn't get a portfolio refused, and changes neither how its
   tasks rank nor which work is faulty. The proof of resuming relies on that.
 - That where each trade's crews share one calendar, every date, curve, inspection and cause of waiting

@@ -33,6 +33,7 @@ func TestLastCrewOfATradeCanLeaveOnceItsWorkIsAccepted(t *testing.T) {
 	expectCurves(t, portfolio, 24, 32)
 	expectList(t, portfolio, "unneeded_crews", `[]`)
 	expectList(t, portfolio, "unknown_crews", `["diggers"]`)
+	expectList(t, resumed(t, afterTheDig(), mustSimulate(t, portfolio)), "unknown_crews", `["diggers"]`)
 
 	portfolio.Tasks[0].Status.AcceptedOn = ""
 	expectBothRefuse(t, portfolio, noDiggers)

@@ -82,7 +82,8 @@ type Project struct {
 	Priority int `json:"priority,omitempty"`
 }
 
-// A Task is work for one crew at a time. Its ID is unique in the whole portfolio.
+// A Task is work for one crew at a time. Its ID is unique in the whole portfolio. Some crew must
+// have its Trade, unless it starts out accepted, and so does everything that it's built on.
 type Task struct {
 	ID        string `json:"id"`
 	Project   string `json:"project"`
