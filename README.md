@@ -67,10 +67,20 @@ just when that many are already running, typed or in JSON, and turns go in order
 a small call, or one that will be refused, can wait behind large ones. While it waits, it holds no
 thread, and only a few kB beside your request.
 
-Time and memory grow with tasks times days. 20,000 tasks over seven years take about 6 seconds and
-750 MB, or over 2.5 GB if most of them queue for a crew all that time. Time also grows with the
-square of a trade's crews (24 seconds with 2,000), and with tasks times failed inspections (30
-seconds for 80,000 tasks at a `DefectChance` of 0.3).
+**Time and memory grow with tasks times days.** 20,000 tasks over seven years take 5 or 6 seconds and
+400 MB, or 18 seconds and over 2.5 GB if most of them queue for a crew all that time. These cost
+more, in rough figures for one call on four cores:
+
+| Time also grows with | Example |
+|-|-|
+| Tasks times failed inspections | 80,000 tasks take 23 seconds with no defects, and 71 to 90 at a `DefectChance` of 0.3 |
+| Accepted tasks times days | 500 live tasks take under 0.1 seconds alone, and 9 beside 49,500 that were accepted before the run |
+| Limits times days | The 20,000 tasks take 28 seconds if each of their 400 crews has a calendar with 2,750 limits |
+| Projects times tasks | 80,000 one-day tasks take 5 seconds in 800 projects, and 37 in 80,000 |
+| The square of a trade's crews | 20,000 tasks take 28 seconds with 2,000 crews of one trade |
+
+The portfolios are variants of the load test's. To time them on your machine, run
+`go test -run '^$' -bench Costs` in go/.
 
 **Dates must be Gregorian, from 1900-01-01 on.** An earlier one, such as a Hijri date, is refused
 wherever it is, and never converted. An `EarliestStart` or a calendar's limit may lie outside the
