@@ -90,10 +90,17 @@ They hold from any status that isn't refused.
 - A portfolio is refused for a repeated or unknown id, a circle of prerequisites, a task that needs a
   trade that no crew has, a value out of range, text that isn't UTF-8 or an unknown JSON field.
   Calendars that never overlap aren't refused: the task waits until `last_day`, and its days say why.
-- A refusal for a missing crew names the first listed task that needs one. An unknown prerequisite
-  or a circle of accepted tasks doesn't make a task need one, and is refused for itself.
-- A date before 1900 is reported ahead of a run that's too long, a range that ends before it begins,
-  or any other fault in a status. A Hijri date that no Gregorian year has, such as 1449-02-30, is
-  refused as not being a date.
-- A value in a status that can't be read at all, such as that date or a number beyond 64 bits, is
-  refused by its path, as in `tasks[0].status.finished_on`, and not by its task's id.
+- Of several faults, a refusal gives only the first in this order:
+  1. What can't be read, such as a number beyond 64 bits, or a Hijri date that no Gregorian year has,
+     as with 1449-02-30. Even in a status, that's refused by its path, as in
+     `tasks[0].status.finished_on`, and not by its task's id.
+  2. A date before 1900, a calendar's limit that ends before it begins, and then a `last_day` that's
+     too early or too late.
+  3. A status that isn't allowed.
+  4. A repeated id among the calendars, the projects, the tasks, and then the crews.
+  5. An unknown calendar of a crew, and then of a project.
+  6. For each task as listed: hours that take the total beyond 64 bits, a missing crew, an unknown
+     project, and then an unknown prerequisite.
+  7. A circle of prerequisites.
+- An unknown prerequisite or a circle of accepted tasks doesn't make a task need a crew, and is
+  refused for itself.
