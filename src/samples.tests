@@ -6,6 +6,8 @@ import ./portfolio { Crew, Hours, Id, Portfolio, Project, Task }
 
 pub fn date(text: Str) -> Date { Date.parse(text) else panic("a test's date is valid") }
 
+pub fn later(day: Date, days: Int) -> Date { day.plus_days(days) else panic("it's before 10000") }
+
 pub fn sunday_to_thursday() -> Calendar {
   week = Week { sunday: 8, monday: 8, tuesday: 8, wednesday: 8, thursday: 8 }
   Calendar { id: "standard", week }

@@ -5,8 +5,9 @@ import time { Date }
 import /crewsim { simulate, simulate_json }
 import /src/calendar { Calendar, Limit, Week }
 import /src/portfolio { Portfolio }
-import /src/samples { date, portfolio_of, task }
+import /src/samples { date, later, portfolio_of, task }
 import ./generator { random_portfolio }
+import ./outcomes { refusal }
 
 // Three days of work for one crew, from a Sunday.
 fn two_tasks() -> Portfolio {
@@ -15,13 +16,6 @@ fn two_tasks() -> Portfolio {
     first_day: date("2027-06-06"),
     last_day: date("2028-12-31"),
   }
-}
-
-fn later(day: Date, days: Int) -> Date { day.plus_days(days) else panic("it's before 10000") }
-
-fn refusal(input: Portfolio) -> Text? {
-  _ = simulate(input) catch problem { return "{problem}" }
-  none
 }
 
 test "a last day may be 11,000 days after the first" {

@@ -1,18 +1,16 @@
 // Plays portfolios at the ends of their ranges. The claims cover the calls that return, so these
 // look for a call that panics, and for slips in the parts that are only tested.
 
-import time { Date }
 import /crewsim { simulate }
 import /src/calendar { Limit }
 import /src/portfolio { Portfolio, Status }
 import /src/report { Period, Report }
+import /src/samples { later }
 import ./generator { random_portfolio }
 
 // Dates and weekdays both repeat after 400 years, and between 1901 and 2099 after 28.
 const days_in_400_years = 146_097
 const days_in_28_years = 10_227
-
-fn later(date: Date, days: Int) -> Date { date.plus_days(days) else panic("it's before 10000") }
 
 fn postponed(take input: Portfolio, days: Int) -> Portfolio {
   for edit calendar in input.calendars {

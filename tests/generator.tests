@@ -4,6 +4,7 @@ import random { Rng }
 import time { Date }
 import /src/calendar { Calendar, HotSeason, Limit, MonthDay, Week }
 import /src/portfolio { Crew, Portfolio, Project, Status, Task }
+import /src/samples { later }
 
 pub fn random_portfolio(seed: u64) -> Portfolio {
   var rng = random.new(seed)
@@ -142,5 +143,4 @@ fn random_status(edit rng: Rng, hours: Int, first_day: Date) -> Status? {
   }
 }
 
-fn later(date: Date, days: Int) -> Date { date.plus_days(days) else panic("it's near 2027") }
 fn month_day(date: Date) -> MonthDay { MonthDay { month: date.month, day: date.day } }

@@ -4,6 +4,7 @@ import time { Date }
 import /crewsim { simulate }
 import /src/portfolio { Portfolio, Status }
 import /src/report { Period, Report, TaskReport }
+import /src/samples { later }
 import ./generator { random_portfolio, with_like_crews }
 
 fn on(task: TaskReport, date: Date) -> Period {
@@ -87,7 +88,7 @@ test "stopping early doesn't change the days that were played" (seed: u64, cut: 
 }
 
 fn resumed(take input: Portfolio, stopped: Report) -> Portfolio {
-  input.first_day = stopped.last_day.plus_days(1) else panic("it's near 2027")
+  input.first_day = later(stopped.last_day, 1)
   for index, task in stopped.tasks { input.tasks[index].status = task.status }
   input
 }

@@ -5,6 +5,7 @@ import /crewsim { simulate }
 import /src/portfolio { Portfolio, Status, Task }
 import /src/report { Report }
 import /src/samples { date, portfolio_of, task }
+import ./outcomes { refusal }
 
 fn on(month_and_day: Str) -> Date { date("2027-{month_and_day}") }
 
@@ -190,11 +191,6 @@ test "work that was finished out of order is inspected and built on, and falls w
     == ["2027-06-06 roof true", "2027-06-06 walls true"]
   expect played.projects[0].reported_hours[0] == 128 and played.projects[0].true_hours[0] == 0
   expect slab_inspections(played)[0].ends_with("failed: slab -80, walls -120, roof -8")
-}
-
-fn refusal(input: Portfolio) -> Text? {
-  _ = simulate(input) catch problem { return "{problem}" }
-  none
 }
 
 test "a status that can't be right is refused, with its task and its field" {
