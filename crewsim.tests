@@ -1,14 +1,5 @@
-import ./src/report { Report, TaskReport }
 import ./src/samples { crew, date, in_clinic, portfolio_of, task }
-
-// One line for each period, with the days of the month that it covers.
-fn diary(task_report: TaskReport) -> List<Text> {
-  task_report.periods.map(period => {
-    what = period.crew else (period.cause.map(cause => Text(cause.name)) else "done")
-    detail = period.blocker else (period.hours_per_day.map(hours => "{hours}h") else "")
-    Text("{period.first.day}-{period.last.day} {what} {detail}".trim())
-  })
-}
+import ./tests/outcomes { inspection_log, period_log }
 
 test "two projects share one crew across a weekend" {
   played = simulate(portfolio_of([
@@ -18,10 +9,11 @@ test "two projects share one crew across a weekend" {
   ]))
 
   expect played.is_complete and played.last_day == date("2027-01-12")
-  expect diary(played.tasks[0]) == ["3-10 prerequisite slab", "11-11 masons 8h", "12-12 masons 4h"]
-  expect diary(played.tasks[1])
+  expect period_log(played.tasks[0])
+    == ["3-10 prerequisite slab", "11-11 masons 8h", "12-12 masons 4h"]
+  expect period_log(played.tasks[1])
     == ["3-4 crews_busy", "5-7 masons 8h", "8-9 site_closed", "10-10 masons 8h", "11-12 done"]
-  expect diary(played.tasks[2]) == ["3-4 masons 8h", "5-12 done"]
+  expect period_log(played.tasks[2]) == ["3-4 masons 8h", "5-12 done"]
   expect played.tasks[1].waiting_days == Map.of_pairs([("crews_busy", 2), ("site_closed", 2)])
 
   school = played.projects[0]
@@ -33,7 +25,8 @@ test "two projects share one crew across a weekend" {
 test "a higher priority takes a crew off work that it has begun" {
   var input = portfolio_of([task("hall", 24), in_clinic(task("ward", 8))])
   input.tasks[1].earliest_start = date("2027-01-04")
-  expect diary(simulate(input).tasks[0]) == ["3-3 masons 8h", "4-4 crews_busy", "5-6 masons 8h"]
+  expect period_log(simulate(input).tasks[0])
+    == ["3-3 masons 8h", "4-4 crews_busy", "5-6 masons 8h"]
 }
 
 test "outdoor days get shorter when the hot season begins" {
@@ -41,7 +34,7 @@ test "outdoor days get shorter when the hot season begins" {
   input.first_day = date("2027-06-13")
   input.tasks[0].is_outdoor = true
   roof = simulate(input).tasks[0]
-  expect diary(roof) == ["13-14 masons 8h", "15-16 masons 5h", "17-17 masons 5h"]
+  expect period_log(roof) == ["13-14 masons 8h", "15-16 masons 5h", "17-17 masons 5h"]
 
   // Only 5 hours were left on the last day, so the heat cost nothing then.
   expect roof.periods.map(period => period.heat_loss_per_day) == [0, 3, 0]
@@ -59,20 +52,13 @@ test "the last date that there is can be played" {
   var input = portfolio_of([task("hall", 99)])
   input.last_day = date("9999-12-31")
   input.first_day = date("9999-12-30")
-  expect diary(simulate(input).tasks[0]) == ["30-30 masons 8h", "31-31 site_closed"]
+  expect period_log(simulate(input).tasks[0]) == ["30-30 masons 8h", "31-31 site_closed"]
 }
 
 test "a project with no tasks is finished on the first day" {
   played = simulate(portfolio_of([]))
   expect played.is_complete and played.last_day == played.first_day
   expect played.projects[0].reported_finish == played.first_day
-}
-
-fn inspection_log(played: Report) -> List<Text> {
-  played.inspections.map(held => {
-    losses = held.reopened.map(loss => " {loss.task} -{loss.hours_lost}").join(",")
-    "{held.date.day} {held.task} {if held.is_passed { "passed" } else { "failed:" }}{losses}"
-  })
 }
 
 // With this seed, the slab fails its first inspection and passes its second.
@@ -87,16 +73,16 @@ fn faulty_slab() -> Portfolio {
 test "a defect surfaces at inspection, and takes the work above it" {
   played = simulate(faulty_slab())
   expect inspection_log(played) == [
-    "5 walls passed",
-    "6 fence passed",
-    "7 slab failed: slab -8, walls -16",
-    "12 walls passed",
-    "14 slab passed",
+    "2027-01-05 walls passed",
+    "2027-01-06 fence passed",
+    "2027-01-07 slab failed: slab -8, walls -16",
+    "2027-01-12 walls passed",
+    "2027-01-14 slab passed",
   ]
 
-  expect diary(played.tasks[0])
+  expect period_log(played.tasks[0])
     == ["3-3 masons 8h", "4-7 inspection", "8-9 site_closed", "10-10 masons 8h", "11-14 inspection"]
-  expect diary(played.tasks[1]) == [
+  expect period_log(played.tasks[1]) == [
     "3-3 prerequisite slab",
     "4-5 masons 8h",
     "6-7 done",
@@ -105,7 +91,7 @@ test "a defect surfaces at inspection, and takes the work above it" {
     "13-14 done",
   ]
 
-  expect diary(played.tasks[2]) == ["3-5 crews_busy", "6-6 masons 8h", "7-14 done"]
+  expect period_log(played.tasks[2]) == ["3-5 crews_busy", "6-6 masons 8h", "7-14 done"]
   expect played.projects[0].reported_finish == date("2027-01-06")
   expect played.projects[0].accepted == date("2027-01-14")
 }
@@ -130,7 +116,7 @@ test "a project that stands on another's hidden defect isn't truly finished, tho
 test "an inspection waits for the site to open" {
   var input = portfolio_of([task("slab", 8)])
   input.tasks[0].inspection_delay_days = each(5, 6, 7)
-  expect inspection_log(simulate(input)) == ["10 slab passed"]
+  expect inspection_log(simulate(input)) == ["2027-01-10 slab passed"]
 }
 
 test "work that passes on the day its foundation fails is reopened" {
@@ -138,7 +124,8 @@ test "work that passes on the day its foundation fails is reopened" {
   input.last_day = date("2027-01-07")
   input.tasks[1].inspection_delay_days = 2
   played = simulate(input)
-  expect inspection_log(played)[1..] == ["7 walls passed", "7 slab failed: slab -8, walls -16"]
+  expect inspection_log(played)[1..]
+    == ["2027-01-07 walls passed", "2027-01-07 slab failed: slab -8, walls -16"]
   expect played.projects[0].reported_hours.last() == 8
 }
 

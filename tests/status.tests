@@ -5,7 +5,7 @@ import /crewsim { simulate }
 import /src/portfolio { Portfolio, Status, Task }
 import /src/report { Report }
 import /src/samples { date, portfolio_of, task }
-import ./outcomes { refusal }
+import ./outcomes { inspection_log, refusal }
 
 fn on(month_and_day: Str) -> Date { date("2027-{month_and_day}") }
 
@@ -70,17 +70,10 @@ fn dates(played: Report) -> List<Text> {
   })
 }
 
-fn slab_inspections(played: Report) -> List<Text> {
-  played.inspections.filter(held => held.task == "slab").map(held => {
-    losses = held.reopened.map(loss => " {loss.task} -{loss.hours_lost}").join(",")
-    "{held.date} {if held.is_passed { "passed" } else { "failed:" }}{losses}"
-  })
-}
-
 test "work from before the run can hide a defect, and is sent back like any other" {
   played = simulate(under_way("07-04", finished_slab(), Status { hours_done: 64 }))
   expect played.projects[0].reported_hours[0] == 152 and played.projects[0].true_hours[0] == 0
-  expect slab_inspections(played)[0] == "2027-07-19 failed: slab -80, walls -120"
+  expect inspection_log(played, "slab")[0] == "2027-07-19 slab failed: slab -80, walls -120"
   expect dates(played) == ["07-12", "08-31", "09-07"]
   expect played.tasks.map(told => told.hours_worked) == [80, 176]
 }
@@ -88,7 +81,7 @@ test "work from before the run can hide a defect, and is sent back like any othe
 test "a task that has had one inspection gets its second" {
   slab = Status { ..finished_slab(), inspections: 1 }
   played = simulate(under_way("07-04", slab, Status { hours_done: 64 }))
-  expect slab_inspections(played) == ["2027-07-19 passed"]
+  expect inspection_log(played, "slab") == ["2027-07-19 slab passed"]
   expect dates(played) == ["07-12", "07-12", "07-19"]
 }
 
@@ -97,7 +90,7 @@ test "accepted work has no defect of its own" {
   var input = under_way("07-04", slab, Status { hours_done: 64 })
   input.tasks[0].defect_chance = 1.0
   played = simulate(input)
-  expect slab_inspections(played).is_empty() and played.tasks[0].waiting_days.is_empty()
+  expect inspection_log(played, "slab").is_empty() and played.tasks[0].waiting_days.is_empty()
   expect played.projects[0].true_hours[0] == 152
   expect dates(played) == ["07-12", "07-12", "07-12"]
 }
@@ -129,7 +122,7 @@ fn accepted_walls() -> Status {
 
 test "an overdue inspection is held once the site is open, and reopens accepted work" {
   played = simulate(under_way("07-23", finished_slab(), accepted_walls()))
-  expect slab_inspections(played)[0] == "2027-07-25 failed: slab -80, walls -120"
+  expect inspection_log(played, "slab")[0] == "2027-07-25 slab failed: slab -80, walls -120"
   expect played.projects[0].reported_hours[..4] == [200, 200, 0, 5]
   expect played.projects[0].true_hours[..4] == [0, 0, 0, 5]
   expect dates(played) == ["07-12", "09-06", "09-13"]
@@ -170,7 +163,7 @@ test "work ahead of a faulty prerequisite isn't true progress, even before that 
   expect played.tasks[1].waiting_days.get("prerequisite") == 16
   expect project.reported_hours[..2] == [48, 56]
   expect project.true_hours[..2] == [8, 16] and project.true_hours.is_sorted()
-  expect slab_inspections(played)[0] == "2027-07-19 failed: slab -8, walls -120"
+  expect inspection_log(played, "slab")[0] == "2027-07-19 slab failed: slab -8, walls -120"
   expect dates(played)[..2] == ["07-05", "08-11"]
 }
 
@@ -187,10 +180,9 @@ test "work that was finished out of order is inspected and built on, and falls w
   for edit listed in input.tasks { listed.earliest_start = on("06-13") }
   input.tasks.push(task("roof", 8, ["walls"]))
   played = simulate(input)
-  expect played.inspections[..2].map(held => "{held.date} {held.task} {held.is_passed}")
-    == ["2027-06-06 roof true", "2027-06-06 walls true"]
+  expect inspection_log(played)[..2] == ["2027-06-06 roof passed", "2027-06-06 walls passed"]
   expect played.projects[0].reported_hours[0] == 128 and played.projects[0].true_hours[0] == 0
-  expect slab_inspections(played)[0].ends_with("failed: slab -80, walls -120, roof -8")
+  expect inspection_log(played, "slab")[0].ends_with("failed: slab -80, walls -120, roof -8")
 }
 
 test "a status that can't be right is refused, with its task and its field" {
