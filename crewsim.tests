@@ -1,4 +1,4 @@
-import ./src/samples { crew, date, in_clinic, portfolio_of, task }
+import ./src/samples { crew, date, in_clinic, portfolio_of, school_in_june, task }
 import ./tests/outcomes { inspection_log, period_log }
 
 test "two projects share one crew across a weekend" {
@@ -127,6 +127,39 @@ test "work that passes on the day its foundation fails is reopened" {
   expect inspection_log(played)[1..]
     == ["2027-01-07 walls passed", "2027-01-07 slab failed: slab -8, walls -16"]
   expect played.projects[0].reported_hours.last() == 8
+}
+
+fn bound_to_fail(id: Str) -> portfolio.Task {
+  portfolio.Task { ..task(id, 8), defect_chance: 1.0, inspection_delay_days: 2 }
+}
+
+test "work that stands on two failures of one evening is charged to just one" {
+  wall = task("wall", 8, ["east", "west"])
+  var input = school_in_june([bound_to_fail("east"), bound_to_fail("west"), wall])
+  input.crews.push(crew("B"))
+  input.last_day = date("2027-06-08")
+  played = simulate(input)
+  expect inspection_log(played) == [
+    "2027-06-07 wall passed",
+    "2027-06-08 west failed: west -8, wall -8",
+    "2027-06-08 east failed: east -8",
+  ]
+
+  school = played.projects[0]
+  expect school.reported_hours == [16, 24, 0] and school.true_hours == [0, 0, 0]
+}
+
+test "a task that loses nothing still waits for the repair" {
+  wall = portfolio.Task { ..task("wall", 100, ["slab"]), rework_hours: 10 }
+  var input = school_in_june([bound_to_fail("slab"), wall, task("roof", 8, ["wall"])])
+  input.last_day = date("2027-06-09")
+  played = simulate(input)
+  expect inspection_log(played) == ["2027-06-08 slab failed: slab -8"]
+  expect period_log(played.tasks[1]) == ["6-6 prerequisite slab", "7-8 A 8h", "9-9 rework slab"]
+  expect period_log(played.tasks[2]) == ["6-9 prerequisite wall"]
+
+  school = played.projects[0]
+  expect school.reported_hours == [8, 16, 16, 24] and school.true_hours == [0, 8, 16, 16]
 }
 
 test "work that never passes, or is never inspected, runs to the last day" {

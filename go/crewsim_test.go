@@ -95,6 +95,13 @@ func TestFailedInspectionReachesGo(t *testing.T) {
 	expectEqual(t, report.Projects[0].Accepted, "")
 }
 
+func TestPortfolioMayHaveNothingButItsDates(t *testing.T) {
+	reply, err := SimulateJSON([]byte(`{"first_day":"2027-06-06","last_day":"2027-12-31"}`))
+	expectEqual(t, err, nil)
+	expectEqual(t, string(reply), `{"first_day":"2027-06-06","last_day":"2027-06-06","is_complete":true,`+
+		`"projects":[],"tasks":[],"inspections":[],"unneeded_crews":[],"unknown_crews":[]}`)
+}
+
 func TestBadPortfolioIsRefused(t *testing.T) {
 	for message, spoil := range map[string]func(*Portfolio){
 		`two tasks have the id "slab"`:                           func(p *Portfolio) { p.Tasks[1].ID = "slab" },

@@ -91,4 +91,8 @@ func TestStatusInJSON(t *testing.T) {
 	}
 	_, err := play(`{"hour_done":8}`)
 	expectRefusal(t, err, `"tasks[0].status": line 4: hour_done isn't allowed here. Did you mean hours_done?`)
+	_, err = play(`{"hours_done":80,"finished_on":"1449-02-30"}`)
+	expectRefusal(t, err, `"tasks[0].status.finished_on": must be a date, such as 2026-01-02`)
+	_, err = play(`{"last_crew":""}`)
+	expectRefusal(t, err, `"tasks[0].status.last_crew": can't be empty`)
 }

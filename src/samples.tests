@@ -34,4 +34,14 @@ pub fn portfolio_of(tasks: List<Task>) -> Portfolio {
   }
 }
 
+// Starts on Sunday 6 June, with just the school and crew A.
+pub fn school_in_june(tasks: List<Task>) -> Portfolio {
+  Portfolio {
+    ..portfolio_of(tasks),
+    first_day: date("2027-06-06"),
+    crews: [crew("A")],
+    projects: [Project { id: "school", calendar: "standard" }],
+  }
+}
+
 pub fn in_clinic(school_task: Task) -> Task { Task { ..school_task, project: "clinic" } }

@@ -4,7 +4,7 @@ import /crewsim { simulate }
 import /src/calendar { Calendar, DayHours, HotSeason, MonthDay, Week }
 import /src/portfolio { Crew, Portfolio, Task }
 import /src/report { TaskReport }
-import /src/samples { crew, date, portfolio_of, task }
+import /src/samples { crew, date, portfolio_of, school_in_june, task }
 import ./generator { random_portfolio }
 
 fn outdoors(id: Str) -> Task { Task { ..task(id, 40), is_outdoor: true } }
@@ -51,6 +51,27 @@ test "a lower-ranked indoor task is left with the shorter crew" {
   hall = played.tasks[1]
   expect shifts(hall) == List<Text>.filled(4, "short 5h") and finish(hall) == "2027-07-07"
   expect finish(roof) == "2027-07-13" and roof.hours_lost_to_heat == 21
+}
+
+test "the summer limit is the same for a long day" {
+  var input = school_in_june([Task { ..outdoors("roof"), hours: 24 }])
+  input.first_day = date("2027-07-04")
+  input.calendars[0].week = Week {
+    sunday: 12,
+    monday: 12,
+    tuesday: 12,
+    wednesday: 12,
+    thursday: 12,
+  }
+
+  roof = simulate(input).tasks[0]
+  expect shifts(roof) == ["A 5h", "A 5h", "A 5h", "A 5h", "A 4h"] and finish(roof) == "2027-07-08"
+
+  losses = roof.periods.flat_map(period => {
+    period.first.through(period.last).map(_ => period.heat_loss_per_day)
+  })
+
+  expect losses == [7, 7, 7, 4, 0] and roof.hours_lost_to_heat == 25
 }
 
 // Plays just the first day, in a hot season that lasts all year.
