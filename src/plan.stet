@@ -7,6 +7,7 @@ import graph { Graph }
 import time { Date }
 import ./calendar { Calendar, HotSeason }
 import ./portfolio { Days, Hours, Id, Kind, Portfolio, Problem }
+import ./staffing { Trades }
 
 pub data Plan {
   hot_season: HotSeason,
@@ -50,6 +51,8 @@ pub data Task {
   inspection_delay_days: Days,
 } where 0 <= safe_hours < hours
 
+// A user hears only of the first fault. So the order of the statements that can fail, here and in
+// `resolve` and its helpers, is part of the library's behavior. NOTES.md gives it.
 pub fn Plan.new(input: Portfolio) -> Plan {
   claim if succeeds { result.stands_for(input) and result.names_crews_apart() }
   claim if succeeds { result.has_crews_for(input) }
@@ -57,7 +60,7 @@ pub fn Plan.new(input: Portfolio) -> Plan {
 
   input.check_dates()
   input.check_statuses()
-  checked(input.without_secrets())
+  resolve(input.without_secrets())
 }
 
 // Whatever the seed and the odds of a defect, a portfolio gets the same plan.
@@ -68,88 +71,109 @@ pub proof fn secrets_are_left_out(one: Portfolio, other: Portfolio) {
   }
 }
 
-fn checked(input: Portfolio) -> Plan {
+// Turns every id into an index, and ranks the tasks.
+fn resolve(input: Portfolio) -> Plan {
   claim if succeeds { result.stands_for(input) and result.names_crews_apart() }
   claim if succeeds { result.has_crews_for(input) }
 
+  // Repeated ids are reported first.
   calendar_ids = Ids(:calendar, input.calendars.map(calendar => calendar.id))
   project_ids = Ids(:project, input.projects.map(project => project.id))
   task_ids = Ids(:task, input.tasks.map(task => task.id))
   crew_ids = Ids(:crew, input.crews.map(crew => crew.id))
 
-  var crews = List<Crew>(), trades = List<List<Size>>(), trade_indexes = Map<Text, Size>()
-  for index, crew in input.crews {
-    invariant crews.size == index and are_grouped(input.crews[..index], trades, trade_indexes)
-    invariant every i, known in crews {
-      known.id == input.crews[i].id
-        and input.calendars.get(known.calendar)?.id == input.crews[i].calendar
-    }
-
-    crews.push(Crew { id: crew.id, calendar: calendar_ids.find(crew.calendar, :crew, crew.id) })
-    trade = trade_indexes.get_or_insert(crew.trade, trades.size)
-    if trade == trades.size { trades.push([]) }
-    trades[trade].push(index)
-  }
+  // Then unknown calendars.
+  crews = input.crews.map(crew => Crew {
+    id: crew.id,
+    calendar: calendar_ids.find(crew.calendar, :crew, crew.id),
+  })
 
   projects = input.projects.map(project => Project {
     id: project.id,
     calendar: calendar_ids.find(project.calendar, :project, project.id),
   })
 
+  // Then the faults of each task in turn, and last a circle, which ranking finds.
+  var trades = Trades(input.crews)
   open_tasks = input.open_tasks()
-  var tasks = List<Task>(), total_hours = 0
-  for position, task in input.tasks {
-    invariant are_grouped(input.crews, trades, trade_indexes)
-    invariant every known in tasks {
-      known.trade < trades.size
-        and if open_tasks.has(known.id) { not trades[known.trade].is_empty() }
-    }
-
-    invariant tasks.size == position and every i, known in tasks {
-      known.position == i
-        and known.has_terms_of(input.tasks[i])
-        and input.projects.get(known.project)?.id == input.tasks[i].project
-        and trade_indexes.get(input.tasks[i].trade) == known.trade
-        and known.prerequisites.size == input.tasks[i].prerequisites.size
-        and every k, prerequisite in known.prerequisites {
-          input.tasks.get(prerequisite)?.id == input.tasks[i].prerequisites[k]
-        }
-    }
-
-    // Every later sum of hours is at most this one, or at most the hours that were worked.
-    total_hours = total_hours.checked_add(task.hours) else fail Problem.too_many_hours
-    trade = trade_indexes.get_or_insert(task.trade, trades.size)
-    if trade == trades.size { trades.push([]) }
-    if trades[trade].is_empty() and open_tasks.has(task.id) {
-      fail Problem.no_crew(task.trade, task.id)
-    }
-
-    tasks.push(Task {
-      id: task.id,
-      position,
-      project: project_ids.find(task.project, :task, task.id),
-      trade,
-      hours: task.hours,
-      safe_hours: task.hours - (task.rework_hours else task.hours),
-      is_outdoor: task.is_outdoor,
-      prerequisites: task.prerequisites.map(id => task_ids.find(id, :task, task.id)),
-      earliest_start: task.earliest_start,
-      inspection_delay_days: task.inspection_delay_days,
-    })
-  }
-
+  tasks = resolve_tasks(input, project_ids, task_ids, open_tasks, edit trades)
   planned = Plan {
     hot_season: input.hot_season,
     calendars: input.calendars,
     crews,
     crew_indexes: crew_ids.positions,
-    trades,
+    trades: take trades.crews,
     projects,
     tasks: ranked(tasks, input.projects.map(project => project.priority)),
   }
 
   proof only_open_tasks_need_crews(planned, input, open_tasks)
   planned
+}
+
+// Returns the tasks in the caller's order, and adds any trade of theirs that no crew has. This is
+// one loop, so that any fault of a task is reported ahead of those of the tasks after it.
+fn resolve_tasks(
+  input: Portfolio,
+  project_ids: Ids,
+  task_ids: Ids,
+  open_tasks: Set<Id>,
+  edit trades: Trades,
+) -> List<Task> {
+  proved require every id, position in project_ids.positions {
+    input.projects.get(position)?.id == id
+  }
+
+  proved require every id, position in task_ids.positions { input.tasks.get(position)?.id == id }
+  proved require trades.are_of(input.crews)
+  claim if succeeds {
+    trades.are_of(input.crews) and are_staffed(result, trades, open_tasks)
+  }
+
+  claim if succeeds {
+    result.size == input.tasks.size and are_resolved(result, input, trades)
+  }
+
+  var tasks = List<Task>(), total_hours = 0
+  for position, task in input.tasks {
+    invariant trades.are_of(input.crews) and are_staffed(tasks, trades, open_tasks)
+    invariant tasks.size == position and are_resolved(tasks, input, trades)
+
+    // Every later sum of hours is at most this one, or at most the hours that were worked.
+    total_hours = total_hours.checked_add(task.hours) else fail Problem.too_many_hours
+    trade = trades.find_or_add(task.trade)
+    if trades.crews[trade].is_empty() and open_tasks.has(task.id) {
+      fail Problem.no_crew(task.trade, task.id)
+    }
+
+    tasks.push(resolve_task(task, position, trade, project_ids, task_ids))
+  }
+
+  tasks
+}
+
+// Until the tasks are ranked, its prerequisites are positions in the caller's list.
+fn resolve_task(
+  task: portfolio.Task,
+  position: Size,
+  trade: Size,
+  project_ids: Ids,
+  task_ids: Ids,
+) -> Task {
+  project = project_ids.find(task.project, :task, task.id)
+  prerequisites = task.prerequisites.map(id => task_ids.find(id, :task, task.id))
+  Task {
+    id: task.id,
+    position,
+    project,
+    trade,
+    hours: task.hours,
+    safe_hours: task.hours - (task.rework_hours else task.hours),
+    is_outdoor: task.is_outdoor,
+    prerequisites,
+    earliest_start: task.earliest_start,
+    inspection_delay_days: task.inspection_delay_days,
+  }
 }
 
 // Task `upper` is `lower`, or has it as a prerequisite, directly or through others.

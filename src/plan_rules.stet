@@ -107,19 +107,25 @@ pub spec fn Plan.has_no_date_before(self, year: Int) -> Bool {
     }
 }
 
-// Each trade has an index of its own, and the list there has just the crews of that trade.
-spec fn are_grouped(
-  crews: [portfolio.Crew],
-  trades: [List<Size>],
-  indexes: Map<Text, Size>,
-) -> Bool {
-  (every crew in crews { indexes.has(crew.trade) }) and every name, index in indexes {
-    index < trades.size
-      and (every other, other_index in indexes { other == name or other_index != index })
-      and (every crew in trades[index] { crew < crews.size and crews[crew].trade == name })
-      and every i, crew in crews {
-        if crew.trade == name { trades[index].has(i) }
+// They're the first of the caller's tasks, still in that order, with every id looked up rightly.
+spec fn are_resolved(tasks: [Task], input: Portfolio, trades: Trades) -> Bool {
+  tasks.size <= input.tasks.size and every i, task in tasks {
+    task.position == i
+      and task.has_terms_of(input.tasks[i])
+      and input.projects.get(task.project)?.id == input.tasks[i].project
+      and trades.indexes.get(input.tasks[i].trade) == task.trade
+      and task.prerequisites.size == input.tasks[i].prerequisites.size
+      and every k, prerequisite in task.prerequisites {
+        input.tasks.get(prerequisite)?.id == input.tasks[i].prerequisites[k]
       }
+  }
+}
+
+// Each of the tasks that's open has a crew of its trade.
+spec fn are_staffed(tasks: [Task], trades: Trades, open_tasks: Set<Id>) -> Bool {
+  every task in tasks {
+    task.trade < trades.crews.size
+      and if open_tasks.has(task.id) { not trades.crews[task.trade].is_empty() }
   }
 }
 
