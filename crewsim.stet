@@ -5,7 +5,8 @@ import time
 import ./src/board { starting_board }
 import ./src/defects { Defects }
 import ./src/plan { Plan }
-import ./src/portfolio { Portfolio, Problem }
+import ./src/portfolio { Portfolio }
+import ./src/problem { Problem }
 import ./src/report { Report }
 import ./src/simulation
 

@@ -6,7 +6,9 @@ part plan_rules
 import graph { Graph }
 import time { Date }
 import ./calendar { Calendar, HotSeason }
-import ./portfolio { Days, Hours, Id, Kind, Portfolio, Problem }
+import ./checks { check_dates, check_statuses }
+import ./portfolio { Days, Hours, Id, Portfolio }
+import ./problem { Kind, Problem }
 import ./staffing { Trades }
 
 pub data Plan {
@@ -58,8 +60,8 @@ pub fn Plan.new(input: Portfolio) -> Plan {
   claim if succeeds { result.has_crews_for(input) }
   claim if succeeds { input.has_playable_dates() and input.has_possible_statuses() }
 
-  input.check_dates()
-  input.check_statuses()
+  check_dates(input)
+  check_statuses(input)
   resolve(input.without_secrets())
 }
 
