@@ -3,6 +3,7 @@
 import json
 import time
 import ./src/board { starting_board }
+import ./src/crew_lists { are_unknown_crews, are_unneeded_crews }
 import ./src/defects { Defects }
 import ./src/plan { Plan }
 import ./src/portfolio { Portfolio }
@@ -56,8 +57,8 @@ pub fn simulate(input: Portfolio) -> Report fails Problem uses nothing {
       and board.has_no_date_before(start, 1900)
   }
 
-  claim if succeeds { input.are_unneeded_crews(result.unneeded_crews) }
-  claim if succeeds { input.are_unknown_crews(result.unknown_crews) }
+  claim if succeeds { are_unneeded_crews(input, result.unneeded_crews) }
+  claim if succeeds { are_unknown_crews(input, result.unknown_crews) }
   claim if succeeds { result.has_no_double_booking() }
   claim if succeeds {
     every project in result.projects { project.is_cautious() }

@@ -9,7 +9,7 @@ import ./calendar { Calendar, HotSeason }
 import ./checks { check_dates, check_statuses }
 import ./portfolio { Days, Hours, Id, Portfolio }
 import ./problem { Kind, Problem }
-import ./staffing { Trades }
+import ./staffing { Trades, find_open_tasks, has_no_open_task_outside }
 
 pub data Plan {
   hot_season: HotSeason,
@@ -62,12 +62,19 @@ pub fn Plan.new(input: Portfolio) -> Plan {
 
   check_dates(input)
   check_statuses(input)
-  resolve(input.without_secrets())
+  resolve(without_secrets(input))
+}
+
+fn without_secrets(input: Portfolio) -> Portfolio {
+  claim differ_only_in_secrets(input, result)
+
+  tasks = input.tasks.map(task => portfolio.Task { ..task, defect_chance: 0.0 })
+  Portfolio { ..input, seed: 0, tasks }
 }
 
 // Whatever the seed and the odds of a defect, a portfolio gets the same plan.
 pub proof fn secrets_are_left_out(one: Portfolio, other: Portfolio) {
-  require one.differs_only_in_secrets_from(other)
+  require differ_only_in_secrets(one, other)
   claim if Plan(one) returns one_plan {
     if Plan(other) returns other_plan { one_plan == other_plan }
   }
@@ -97,7 +104,7 @@ fn resolve(input: Portfolio) -> Plan {
 
   // Then the faults of each task in turn, and last a circle, which ranking finds.
   var trades = Trades(input.crews)
-  open_tasks = input.open_tasks()
+  open_tasks = find_open_tasks(input)
   tasks = resolve_tasks(input, project_ids, task_ids, open_tasks, edit trades)
   planned = Plan {
     hot_season: input.hot_season,

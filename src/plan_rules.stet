@@ -50,6 +50,15 @@ pub spec fn names_match(indexes: [Size], tasks: [Task], ids: [Id]) -> Bool {
     and every k, index in indexes { index < tasks.size and tasks[index].id == ids[k] }
 }
 
+// The secrets are the seed and each task's odds of a defect.
+pub spec fn differ_only_in_secrets(one: Portfolio, other: Portfolio) -> Bool {
+  identical(other, Portfolio { ..one, seed: other.seed, tasks: other.tasks })
+    and other.tasks.size == one.tasks.size
+    and every i, task in other.tasks {
+      identical(task, portfolio.Task { ..one.tasks[i], defect_chance: task.defect_chance })
+    }
+}
+
 pub spec fn Plan.names_crews_apart(self) -> Bool {
   every i, crew in @crews {
     every j in 0..i { @crews[j].id != crew.id }
@@ -68,7 +77,7 @@ pub spec fn Plan.has_crews_for(self, input: Portfolio) -> Bool {
 }
 
 proof fn only_open_tasks_need_crews(plan: Plan, input: Portfolio, open_tasks: Set<Id>) {
-  require plan.stands_for(input), input.has_no_open_task_outside(open_tasks)
+  require plan.stands_for(input), has_no_open_task_outside(input, open_tasks)
   require every task in plan.tasks {
     if open_tasks.has(task.id) { not plan.trades[task.trade].is_empty() }
   }

@@ -2,7 +2,6 @@
 
 part portfolio_rules
 
-import graph
 import json { Json }
 import time { Date }
 import ./calendar { Calendar, HotSeason, midday_ban }
@@ -78,77 +77,4 @@ pub data Status is Json {
   accepted_on: Date? = none,
   // The crew that last worked on it, which needn't be in the portfolio any more.
   last_crew: Id? = none,
-}
-
-// The tasks that don't start out accepted, and all that's built on them. No other can be reopened.
-// This comes before the ids are checked, so it has to allow for unknown ones, and for a circle.
-pub fn Portfolio.open_tasks(self) -> Set<Id> {
-  claim @has_no_open_task_outside(result)
-
-  var unaccepted = List<Id>(), accepted_above = Map<Id, List<Id>>()
-  for position, task in @tasks {
-    invariant every known in @tasks[..position] {
-      if known.status?.accepted_on is none {
-        unaccepted.has(known.id)
-      } else {
-        every id in known.prerequisites {
-          accepted_above.get(id) is some(above) and above.has(known.id)
-        }
-      }
-    }
-
-    if task.status?.accepted_on is none {
-      unaccepted.push(task.id)
-    } else {
-      for id in task.prerequisites { accepted_above.get_or_insert(id, []).push(task.id) }
-    }
-  }
-
-  graph.reachable(unaccepted, id => accepted_above.get(id) else [])
-}
-
-// The crews whose trade no task has. They aren't refused, since a crew may just be spare.
-pub fn Portfolio.unneeded_crews(self) -> List<Id> {
-  claim @are_unneeded_crews(result)
-
-  needed = Set.of(@tasks.map(task => task.trade))
-  @crews.filter(crew => not needed.has(crew.trade)).map(crew => crew.id)
-}
-
-// The last crews that aren't in the portfolio. They aren't refused, since a crew may have left.
-pub fn Portfolio.unknown_crews(self) -> List<Id> {
-  claim @are_unknown_crews(result)
-
-  var seen = Set.of(@crews.map(crew => crew.id)), unknown = List<Id>()
-  for position, task in @tasks {
-    invariant every id in seen { @has_crew(id) or unknown.has(id) }
-    invariant every crew in @crews { seen.has(crew.id) }
-    invariant every i in 0..position {
-      if @tasks[i].status?.last_crew is some(id) { seen.has(id) }
-    }
-
-    invariant every id in unknown { @first_to_name(id) < position and not @has_crew(id) }
-    invariant every i, id in unknown {
-      every j in 0..i { @first_to_name(unknown[j]) < @first_to_name(id) }
-    }
-
-    if task.status?.last_crew is some(id) and seen.add(id) { unknown.push(id) }
-  }
-
-  unknown
-}
-
-// The secrets are the seed and each task's odds of a defect.
-pub spec fn Portfolio.differs_only_in_secrets_from(self, other: Portfolio) -> Bool {
-  identical(other, Portfolio { ..self, seed: other.seed, tasks: other.tasks })
-    and other.tasks.size == @tasks.size
-    and every i, task in other.tasks {
-      identical(task, Task { ..@tasks[i], defect_chance: task.defect_chance })
-    }
-}
-
-pub fn Portfolio.without_secrets(self) -> Portfolio {
-  claim @differs_only_in_secrets_from(result)
-
-  Portfolio { ..self, seed: 0, tasks: @tasks.map(task => Task { ..task, defect_chance: 0.0 }) }
 }

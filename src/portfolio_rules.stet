@@ -1,5 +1,4 @@
-// Which dates and statuses a portfolio may have, which of its tasks need a crew, and which of its
-// crews are pointed out. Only proofs use these.
+// Which dates and statuses a portfolio may have. Only proofs use these.
 
 part of portfolio
 
@@ -47,38 +46,4 @@ pub spec fn Status.is_possible(self, hours: Int, first_day: Date) -> Bool {
     and if @accepted_on is some(accepted) {
       @finished_on is some(finished) and finished <= accepted < first_day
     }
-}
-
-// Any task that isn't among the ids starts out accepted, and its prerequisites aren't among them.
-pub spec fn Portfolio.has_no_open_task_outside(self, ids: Set<Id>) -> Bool {
-  every task in @tasks {
-    if not ids.has(task.id) {
-      task.status?.accepted_on is not none and every id in task.prerequisites { not ids.has(id) }
-    }
-  }
-}
-
-// They're the ids of just the crews whose trade no task has, in the order listed.
-pub spec fn Portfolio.are_unneeded_crews(self, ids: [Id]) -> Bool {
-  ids == @crews.filter(crew => @tasks.all(task => task.trade != crew.trade)).map(crew => crew.id)
-}
-
-// They're just the last crews that aren't among the crews, once each, in the order first named.
-pub spec fn Portfolio.are_unknown_crews(self, ids: [Id]) -> Bool {
-  (every id in ids { @first_to_name(id) < @tasks.size and not @has_crew(id) })
-    and (every task in @tasks {
-      if task.status?.last_crew is some(id) { @has_crew(id) or ids.has(id) }
-    })
-    and every i, id in ids {
-      every j in 0..i { @first_to_name(ids[j]) < @first_to_name(id) }
-    }
-}
-
-pub spec fn Portfolio.has_crew(self, id: Id) -> Bool {
-  any crew in @crews { crew.id == id }
-}
-
-// Where the first task with this last crew is listed, or the number of tasks if there's none.
-pub spec fn Portfolio.first_to_name(self, id: Id) -> Int {
-  @tasks.find_where(task => task.status?.last_crew == id) else @tasks.size
 }

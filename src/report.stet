@@ -5,6 +5,7 @@ part report_rules
 import json { Json }
 import time { Date }
 import ./board { Progress, is_earlier_than }
+import ./crew_lists { are_unknown_crews, are_unneeded_crews }
 import ./defects { Defects }
 import ./dispatch { Activity }
 import ./inspection { Inspection }
@@ -99,8 +100,8 @@ pub fn Report.new(input: Portfolio, plan: Plan, history: History) -> Report {
   proved require is_accounted_for(history.timelines, history.diary.size), plan.names_crews_apart()
   claim result.tells(plan, history)
   claim result.has_no_double_booking()
-  claim input.are_unneeded_crews(result.unneeded_crews)
-  claim input.are_unknown_crews(result.unknown_crews)
+  claim are_unneeded_crews(input, result.unneeded_crews)
+  claim are_unknown_crews(input, result.unknown_crews)
 
   as_listed =
     List.filled_by(plan.tasks.size, index => index).sorted_by(index => plan.tasks[index].position)
@@ -122,8 +123,8 @@ pub fn Report.new(input: Portfolio, plan: Plan, history: History) -> Report {
     ),
     tasks,
     inspections: history.inspections.map(held => inspection_report(plan, held)),
-    unneeded_crews: input.unneeded_crews(),
-    unknown_crews: input.unknown_crews(),
+    unneeded_crews: crew_lists.unneeded_crews(input),
+    unknown_crews: crew_lists.unknown_crews(input),
   }
 }
 

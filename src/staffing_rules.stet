@@ -1,4 +1,4 @@
-// How crews have to be grouped. Only proofs use these.
+// How crews have to be grouped, and which tasks may go without one. Only proofs use these.
 
 part of staffing
 
@@ -11,5 +11,14 @@ pub spec fn Trades.are_of(self, listed: [Crew]) -> Bool {
       and every i, crew in listed {
         if crew.trade == name { @crews[index].has(i) }
       }
+  }
+}
+
+// Any task that isn't among the ids starts out accepted, and its prerequisites aren't among them.
+pub spec fn has_no_open_task_outside(input: Portfolio, ids: Set<Id>) -> Bool {
+  every task in input.tasks {
+    if not ids.has(task.id) {
+      task.status?.accepted_on is not none and every id in task.prerequisites { not ids.has(id) }
+    }
   }
 }
