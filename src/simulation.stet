@@ -1,6 +1,10 @@
 // Plays the days one after another, and keeps a record of them.
 
-part curve_rules, diary, resuming, secrecy, simulation_rules, true_progress
+// The terms that claims use.
+part curve_rules, diary, simulation_rules
+
+// The proofs about whole runs, with a file for each subject.
+part hours_to_redo, justified_days, last_crew, resuming, secrecy, true_progress, work_that_is_over
 
 import time { Date }
 import ./board { Progress, fits, is_advanced }
