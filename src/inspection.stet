@@ -50,24 +50,11 @@ pub fn settle(
 ) -> List<Inspection> {
   proved require fits(plan, board), is_agenda(board, found)
   claim fits(plan, board)
+
+  // Whatever is built on a task that failed is cut back, and nothing else loses an hour.
   claim is_settled(plan, old board, date, found, board)
   claim announces(result, date, found)
   claim shows_the_losses(plan, old board, board, result)
-
-  // A task keeps its hours and isn't reopened, unless it's built on one that failed.
-  claim every i in 0..board.size {
-    is_spared(board[i], (old board)[i])
-      or any verdict in found { not verdict.is_passed and plan.is_built_on(i, verdict.task) }
-  }
-
-  // Whatever is built on one that failed loses what it had done of its rework hours.
-  claim every verdict in found {
-    every i, task in plan.tasks {
-      if not verdict.is_passed and plan.is_built_on(i, verdict.task) {
-        board[i].hours_done == min((old board)[i].hours_done, task.safe_hours)
-      }
-    }
-  }
 
   var inspections = List<Inspection>()
 

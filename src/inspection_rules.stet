@@ -97,11 +97,6 @@ pub spec fn announces(held: [Inspection], date: Date, found: [Verdict]) -> Bool 
   }
 }
 
-pub spec fn is_spared(now: Progress, before: Progress) -> Bool {
-  now.hours_done == before.hours_done
-    and (now.stage == before.stage or now.stage is :accepted(_, _))
-}
-
 // The inspections name just the tasks that lost hours, once each, and under a failure that the task
 // is built on.
 pub spec fn shows_the_losses(

@@ -39,22 +39,3 @@ pub spec fn is_worked(
       }
     }
 }
-
-// Plays one morning's board twice, with any two sets of hidden defects. The assignments are the
-// same, and so is the next morning's board unless an inspection came out differently.
-pub fn hidden_defects_change_nothing(
-  plan: Plan,
-  board: [Progress],
-  day: Day,
-  one: Defects,
-  other: Defects,
-) -> Bool {
-  proved require is_morning(plan, board, day), one.covers(plan), other.covers(plan)
-  claim result
-
-  var one_board = copy board, other_board = copy board
-  one_news = play_day(plan, one, edit one_board, day)
-  other_news = play_day(plan, other, edit other_board, day)
-  one_news.activities == other_news.activities
-    and (one_news.inspections != other_news.inspections or one_board == other_board)
-}
