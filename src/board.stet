@@ -4,7 +4,7 @@ part board_rules
 
 import time { Date, DayNumber }
 import ./calendar { DayHours }
-import ./plan { Plan, Task }
+import ./plan { Plan, Task, marks_are_built_on }
 import ./portfolio { Id, Portfolio, Status }
 
 // A finished task is waiting for its inspection, and an accepted one has passed it. A day's number
@@ -112,7 +112,8 @@ pub fn reopen(plan: Plan, edit board: [Progress], faulty: Size) -> List<Loss> {
 
   var losses = List<Loss>()
   is_affected = plan.downstream(task => task == faulty)
-  proof marks_are_built_on(plan, is_affected, faulty, plan.tasks.size)
+  spec is_faulty = List.filled_by(plan.tasks.size, task => task == faulty)
+  proof marks_are_built_on(plan, is_faulty, is_affected, plan.tasks.size)
   for index in 0..plan.tasks.size {
     hours = board[index].hours_done - plan.tasks[index].safe_hours
     if is_affected[index] and hours > 0 {
@@ -128,16 +129,4 @@ fn Progress.send_back(edit self, hours: Int) {
   @stage = :unfinished
   @hours_done -= hours
   @hours_to_redo += hours
-}
-
-// Marks that spread from `faulty` one prerequisite at a time reach just what's built on it.
-proof fn marks_are_built_on(plan: Plan, is_marked: [Bool], faulty: Size, count: Size) {
-  require is_marked.size == plan.tasks.size, count <= plan.tasks.size
-  require every i, task in plan.tasks {
-    is_marked[i] == (i == faulty or any earlier in task.prerequisites { is_marked[earlier] })
-  }
-
-  claim every i in 0..count { is_marked[i] == plan.is_built_on(i, faulty) }
-
-  if count > 0 { marks_are_built_on(plan, is_marked, faulty, count - 1) }
 }

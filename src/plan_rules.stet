@@ -84,27 +84,24 @@ proof fn only_open_tasks_need_crews(plan: Plan, input: Portfolio, open_tasks: Se
 
   claim plan.has_crews_for(input)
 
-  marks_cover_what_is_built_on(
-    plan,
-    plan.tasks.map(task => open_tasks.has(task.id)),
-    plan.tasks.size,
-  )
+  spec is_open = plan.tasks.map(task => open_tasks.has(task.id))
+  marks_are_built_on(plan, is_open, is_open, plan.tasks.size)
 }
 
-// Marks that pass from each prerequisite to its task reach all that's built on a marked one.
-pub proof fn marks_cover_what_is_built_on(plan: Plan, is_marked: [Bool], count: Size) {
-  require is_marked.size == plan.tasks.size, count <= plan.tasks.size
+// Marks that spread from some tasks one prerequisite at a time reach just what's built on those.
+// To show that a set of tasks has all that's built on them, pass it as both lists.
+pub proof fn marks_are_built_on(plan: Plan, is_source: [Bool], is_marked: [Bool], count: Size) {
+  require is_source.size == is_marked.size == plan.tasks.size, count <= plan.tasks.size
   require every i, task in plan.tasks {
-    every earlier in task.prerequisites { is_marked[i] or not is_marked[earlier] }
+    is_marked[i] == (is_source[i] or any earlier in task.prerequisites { is_marked[earlier] })
   }
 
   claim every upper in 0..count {
-    every lower in 0..plan.tasks.size {
-      if plan.is_built_on(upper, lower) and is_marked[lower] { is_marked[upper] }
-    }
+    is_marked[upper]
+      == any lower in 0..plan.tasks.size { is_source[lower] and plan.is_built_on(upper, lower) }
   }
 
-  if count > 0 { marks_cover_what_is_built_on(plan, is_marked, count - 1) }
+  if count > 0 { marks_are_built_on(plan, is_source, is_marked, count - 1) }
 }
 
 pub spec fn Plan.has_no_date_before(self, year: Int) -> Bool {

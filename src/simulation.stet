@@ -13,7 +13,7 @@ import ./dispatch { Activity, Day, is_morning, no_crew_is_shared, share_a_crew }
 import ./inspection {
   Inspection, Verdict, announces, is_agenda, is_settled, is_undermined, shows_the_losses,
 }
-import ./plan { Plan, marks_cover_what_is_built_on }
+import ./plan { Plan, marks_are_built_on }
 import ./timeline { Timeline, days_of }
 
 pub data History {

@@ -30,5 +30,5 @@ proof fn day_spares_work_that_is_over(plan: Plan, entry: Entry, task: Size) {
   prove is_over(plan, entry.afternoon, task)
 
   spec is_reopened = List.filled_by(plan.tasks.size, i => is_undermined(plan, entry.verdicts, i))
-  marks_cover_what_is_built_on(plan, is_reopened, plan.tasks.size)
+  marks_are_built_on(plan, is_reopened, is_reopened, plan.tasks.size)
 }
