@@ -22,7 +22,7 @@ pub spec fn Entry.is_lawful(self, plan: Plan) -> Bool {
     @morning.size == @afternoon.size == @evening.size == plan.tasks.size
   }
 
-  is_morning(plan, @morning, @day)
+  belong_to(plan, @morning, @day)
     and dispatch.assign(plan, @morning, @day) returns _
     and dispatch.assign(plan, @morning, @day) == @activities
     and is_worked(plan, @morning, @activities, @day.date, @afternoon)
@@ -40,7 +40,7 @@ pub spec fn Entry.is_lawful(self, plan: Plan) -> Bool {
 pub spec fn Entry.is_fair(self, plan: Plan, defects: Defects) -> Bool {
   opaque
 
-  is_morning(plan, @afternoon, @day)
+  belong_to(plan, @afternoon, @day)
     and defects.covers(plan)
     and is_agenda(@afternoon, @verdicts)
     and inspection.is_fair(plan, @afternoon, @day, defects, @verdicts)

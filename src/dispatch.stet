@@ -53,7 +53,7 @@ fn Day.crew_hours(self, plan: Plan, crew: Size) -> DayHours {
 
 // Returns each task's activity for the day. Tasks pick their crews in the plan's order.
 pub fn assign(plan: Plan, board: [Progress], day: Day) -> List<Activity> {
-  proved require is_morning(plan, board, day)
+  proved require belong_to(plan, board, day)
   claim result.size == plan.tasks.size
   claim no_crew_is_shared(result)
   claim every index, activity in result { is_justified(plan, board, day, index, activity) }
@@ -99,7 +99,7 @@ fn activity_of(
   is_busy: [Bool],
   shortage: Cause?,
 ) -> Activity {
-  proved require is_morning(plan, board, day),
+  proved require belong_to(plan, board, day),
     index < plan.tasks.size,
     is_busy.size == plan.crews.size
   proved require if shortage is some(cause) {
@@ -152,7 +152,7 @@ fn obstacle(plan: Plan, board: [Progress], day: Day, task: Task) -> Cause? {
 // Picks the free crew that could put in the most hours. A tie goes to the task's last crew, or else
 // to the first listed. The outdoor limit plays no part in that, and only shortens the shift.
 fn best_shift(plan: Plan, board: [Progress], day: Day, index: Size, is_busy: [Bool]) -> Shift? {
-  proved require is_morning(plan, board, day),
+  proved require belong_to(plan, board, day),
     index < plan.tasks.size,
     is_busy.size == plan.crews.size
 

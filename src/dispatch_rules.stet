@@ -10,7 +10,7 @@ pub spec fn Day.is_as_planned(self, plan: Plan) -> Bool {
 }
 
 // The board and the day both belong to this plan.
-pub spec fn is_morning(plan: Plan, board: [Progress], day: Day) -> Bool {
+pub spec fn belong_to(plan: Plan, board: [Progress], day: Day) -> Bool {
   fits(plan, board) and day.calendar_hours.size == plan.calendars.size
 }
 
@@ -59,7 +59,7 @@ pub spec fn is_unfinished(plan: Plan, board: [Progress], index: Size) -> Bool {
 
 // The task is ready, its crew has its trade, and the hours are within every limit.
 pub spec fn may_work(plan: Plan, board: [Progress], day: Day, index: Size, shift: Shift) -> Bool {
-  require is_morning(plan, board, day), index < plan.tasks.size
+  require belong_to(plan, board, day), index < plan.tasks.size
 
   task = plan.tasks[index]
   board[index].stage is :unfinished
@@ -81,7 +81,7 @@ pub spec fn is_full_shift(
   index: Size,
   shift: Shift,
 ) -> Bool {
-  require is_morning(plan, board, day), index < plan.tasks.size, shift.crew < plan.crews.size
+  require belong_to(plan, board, day), index < plan.tasks.size, shift.crew < plan.crews.size
 
   task = plan.tasks[index]
   limits = [
@@ -103,7 +103,7 @@ pub spec fn hours_on_offer(
   index: Size,
   crew: Size,
 ) -> Int {
-  require is_morning(plan, board, day), index < plan.tasks.size, crew < plan.crews.size
+  require belong_to(plan, board, day), index < plan.tasks.size, crew < plan.crews.size
 
   task = plan.tasks[index]
   site_hours = day.calendar_hours[plan.projects[task.project].calendar]
@@ -127,7 +127,7 @@ pub spec fn is_preferred(
   crew: Size,
   other: Size,
 ) -> Bool {
-  require is_morning(plan, board, day), index < plan.tasks.size
+  require belong_to(plan, board, day), index < plan.tasks.size
   require crew < plan.crews.size, other < plan.crews.size
 
   offered = hours_on_offer(plan, board, day, index, crew)
@@ -145,7 +145,7 @@ pub spec fn has_best_free_crew(
   activities: [Activity],
   index: Size,
 ) -> Bool {
-  require is_morning(plan, board, day), index < plan.tasks.size, index < activities.size
+  require belong_to(plan, board, day), index < plan.tasks.size, index < activities.size
 
   if activities[index] is :worked(shift) {
     shift.crew < plan.crews.size and every other in plan.trades[plan.tasks[index].trade] {
@@ -160,7 +160,7 @@ pub spec fn has_best_free_crew(
 // Assigns one morning twice, with and without the outdoor limit. A task that works under the limit
 // gets the crew that it would have got without it, if the same crews are free.
 pub proof fn heat_picks_no_crew(plan: Plan, board: [Progress], day: Day, index: Size) {
-  require is_morning(plan, board, day), index < plan.tasks.size
+  require belong_to(plan, board, day), index < plan.tasks.size
 
   spec hot = assign(plan, board, day)
   spec mild = assign(plan, board, Day { ..day, outdoor_hours: 24 })
@@ -183,7 +183,7 @@ pub spec fn is_true_cause(
   index: Size,
   cause: Cause,
 ) -> Bool {
-  require is_morning(plan, board, day), index < plan.tasks.size
+  require belong_to(plan, board, day), index < plan.tasks.size
 
   task = plan.tasks[index]
   crews = plan.trades[task.trade]
@@ -211,7 +211,7 @@ pub spec fn is_first_cause(
   index: Size,
   cause: Cause,
 ) -> Bool {
-  require is_morning(plan, board, day), index < plan.tasks.size
+  require belong_to(plan, board, day), index < plan.tasks.size
 
   every other: Cause {
     if precedence(other) < precedence(cause) { not is_true_cause(plan, board, day, index, other) }
@@ -238,7 +238,7 @@ pub spec fn is_justified(
   index: Size,
   activity: Activity,
 ) -> Bool {
-  require is_morning(plan, board, day), index < plan.tasks.size
+  require belong_to(plan, board, day), index < plan.tasks.size
 
   match activity {
     :worked(shift) =>

@@ -5,7 +5,7 @@ part inspection_rules
 import time { Date }
 import ./board { Loss, Progress, fits, is_cut_back, is_in_plan_order, is_true_loss, lists, reopen }
 import ./defects { Defects }
-import ./dispatch { Day, is_morning }
+import ./dispatch { Day, belong_to }
 import ./plan { Plan }
 
 pub data Verdict { task: Size, is_passed: Bool }
@@ -13,7 +13,7 @@ pub data Inspection { date: Date, verdict: Verdict, losses: List<Loss> }
 
 // Inspects every task that's due, in the plan's order.
 pub fn verdicts(plan: Plan, board: [Progress], day: Day, defects: Defects) -> List<Verdict> {
-  proved require is_morning(plan, board, day), defects.covers(plan)
+  proved require belong_to(plan, board, day), defects.covers(plan)
   claim is_agenda(board, result)
   claim is_fair(plan, board, day, defects, result)
 

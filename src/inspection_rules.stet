@@ -19,7 +19,7 @@ pub spec fn is_fair(
   defects: Defects,
   found: [Verdict],
 ) -> Bool {
-  require is_morning(plan, board, day), defects.covers(plan), is_agenda(board, found)
+  require belong_to(plan, board, day), defects.covers(plan), is_agenda(board, found)
 
   (every i, progress in board { is_inspected(found, i) == falls_due(plan, progress, day, i) })
     and every verdict in found { verdict.is_right(plan, board, defects) }

@@ -9,7 +9,7 @@ part hours_to_redo, justified_days, last_crew, resuming, secrecy, true_progress,
 import time { Date }
 import ./board { Progress, fits, is_advanced }
 import ./defects { Defects }
-import ./dispatch { Activity, Day, is_morning, no_crew_is_shared, share_a_crew }
+import ./dispatch { Activity, Day, belong_to, no_crew_is_shared, share_a_crew }
 import ./inspection {
   Inspection, Verdict, announces, is_agenda, is_settled, is_undermined, shows_the_losses,
 }
@@ -105,7 +105,7 @@ pub fn play(
 data News { activities: List<Activity>, inspections: List<Inspection>, entry: ProofOnly<Entry> }
 
 fn play_day(plan: Plan, defects: Defects, edit board: [Progress], day: Day) -> News {
-  proved require is_morning(plan, board, day), defects.covers(plan)
+  proved require belong_to(plan, board, day), defects.covers(plan)
   claim fits(plan, board)
   claim result.activities.size == plan.tasks.size and no_crew_is_shared(result.activities)
   claim result.entry.is_lawful(plan) and result.entry.is_fair(plan, defects)
@@ -130,7 +130,7 @@ fn play_day(plan: Plan, defects: Defects, edit board: [Progress], day: Day) -> N
 
 // Sends the crews out, and adds their hours to the board.
 fn work(plan: Plan, edit board: [Progress], day: Day) -> List<Activity> {
-  proved require is_morning(plan, board, day)
+  proved require belong_to(plan, board, day)
   claim fits(plan, board)
   claim result == dispatch.assign(plan, old board, day)
   claim is_worked(plan, old board, result, day.date, board)
