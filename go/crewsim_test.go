@@ -1,44 +1,10 @@
 package crewsim
 
 import (
-	"encoding/json"
-	"errors"
 	"math"
-	"reflect"
 	"testing"
 	"time"
 )
-
-// school starts on Sunday 13 June, two days before the hot season, with one crew.
-func school() Portfolio {
-	return Portfolio{
-		FirstDay:  "2027-06-13",
-		LastDay:   "2027-12-31",
-		Calendars: []Calendar{{ID: "standard", Week: Week{Sunday: 8, Monday: 8, Tuesday: 8, Wednesday: 8, Thursday: 8}}},
-		Crews:     []Crew{{ID: "البناؤون", Trade: "mason", Calendar: "standard"}},
-		Projects:  []Project{{ID: "school", Calendar: "standard"}},
-		Tasks: []Task{
-			{ID: "slab", Project: "school", Trade: "mason", Hours: 26, IsOutdoor: true},
-			{ID: "walls", Project: "school", Trade: "mason", Hours: 16, Prerequisites: []string{"slab"}},
-		},
-	}
-}
-
-func mustSimulate(t *testing.T, portfolio Portfolio) *Report {
-	t.Helper()
-	report, err := Simulate(portfolio)
-	if err != nil {
-		t.Fatal(err)
-	}
-	return report
-}
-
-func expectEqual[T any](t *testing.T, got, want T) {
-	t.Helper()
-	if !reflect.DeepEqual(got, want) {
-		t.Errorf("\n got %+v\nwant %+v", got, want)
-	}
-}
 
 func TestReportReachesGo(t *testing.T) {
 	report := mustSimulate(t, school())
@@ -160,22 +126,4 @@ func TestBadJSONIsRefused(t *testing.T) {
 	expectRefusal(t, err, `must be JSON, but is empty`)
 	_, err = SimulateJSON([]byte(`{"first_day":"2027-01-01","last_day":"2027-01-01","task":[]}`))
 	expectRefusal(t, err, `line 1: task isn't allowed here. Did you mean tasks?`)
-}
-
-func expectBothRefuse(t *testing.T, portfolio Portfolio, message string) {
-	t.Helper()
-	_, err := Simulate(portfolio)
-	expectRefusal(t, err, message)
-	request, err := json.Marshal(portfolio)
-	expectEqual(t, err, nil)
-	_, err = SimulateJSON(request)
-	expectRefusal(t, err, message)
-}
-
-func expectRefusal(t *testing.T, err error, message string) {
-	t.Helper()
-	var refusal *InputError
-	if !errors.As(err, &refusal) || refusal.Message != message {
-		t.Errorf("got %v, want a refusal that says: %s", err, message)
-	}
 }

@@ -7,32 +7,6 @@ import (
 	"time"
 )
 
-// ministry makes projects of 100 tasks each, with one crew of each of 10 trades for every 5 projects.
-func ministry(projects int, seed uint64) Portfolio {
-	portfolio := Portfolio{Seed: seed, FirstDay: "2027-01-03", LastDay: "2056-12-31", Calendars: school().Calendars}
-	for i := range max(10, 2*projects) {
-		portfolio.Crews = append(portfolio.Crews, Crew{ID: fmt.Sprint(i), Trade: fmt.Sprint(i % 10), Calendar: "standard"})
-	}
-	for p := range projects {
-		project := fmt.Sprint(p)
-		portfolio.Projects = append(portfolio.Projects, Project{ID: project, Calendar: "standard", Priority: p % 3})
-		for i := range 100 {
-			task := Task{
-				ID: fmt.Sprint(p, "/", i), Project: project, Trade: fmt.Sprint((i + p) % 10),
-				Hours: 80 + (i*37+p*11)%240, IsOutdoor: i%2 == 0,
-				InspectionDelayDays: 7 + i%21, DefectChance: 0.1, ReworkHours: 60,
-			}
-			for _, earlier := range []int{i - 3, i - 7} {
-				if earlier >= 0 {
-					task.Prerequisites = append(task.Prerequisites, fmt.Sprint(p, "/", earlier))
-				}
-			}
-			portfolio.Tasks = append(portfolio.Tasks, task)
-		}
-	}
-	return portfolio
-}
-
 func TestGoroutinesGetTheSameReportsAsOneCaller(t *testing.T) {
 	var want [8]*Report
 	for seed := range want {

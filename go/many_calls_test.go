@@ -2,7 +2,6 @@ package crewsim
 
 import (
 	"crypto/sha256"
-	"encoding/json"
 	"flag"
 	"fmt"
 	"math"
@@ -81,14 +80,6 @@ func jsonCall(request []byte) func() answer {
 		reply, err := SimulateJSON(request)
 		return answer{sha256.Sum256(reply), err}
 	}
-}
-
-func toJSON(value any) []byte {
-	text, err := json.Marshal(value)
-	if err != nil {
-		panic(err)
-	}
-	return text
 }
 
 // peakMemory returns the most bytes that this process has held, in Go's heap or the library's.

@@ -17,27 +17,6 @@ func TestTradesInWindows1256AreRefused(t *testing.T) {
 	expectRefusal(t, err, `"crews[0].trade": must be in UTF-8`)
 }
 
-// namesIn finds every id and trade in a portfolio or a report, including fields that are added later.
-func namesIn(value reflect.Value) (names []*string) {
-	switch value.Kind() {
-	case reflect.Pointer:
-		return namesIn(value.Elem())
-	case reflect.Struct:
-		for i := range value.NumField() {
-			names = append(names, namesIn(value.Field(i))...)
-		}
-	case reflect.Slice:
-		for i := range value.Len() {
-			names = append(names, namesIn(value.Index(i))...)
-		}
-	case reflect.String:
-		if name, ok := value.Addr().Interface().(*string); ok && *name != "" {
-			return []*string{name}
-		}
-	}
-	return names
-}
-
 func addToNames(pointer any, suffix string) {
 	for _, name := range namesIn(reflect.ValueOf(pointer)) {
 		*name += suffix

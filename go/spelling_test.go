@@ -2,39 +2,10 @@ package crewsim
 
 import (
 	"bytes"
-	"encoding/json"
 	"errors"
-	"fmt"
 	"reflect"
 	"testing"
 )
-
-// masonry starts on Sunday 6 June, with a mason for each of the crews, and a wall for each of the hours.
-func masonry(crews []string, hours ...int) Portfolio {
-	portfolio := school()
-	portfolio.FirstDay, portfolio.Crews, portfolio.Tasks = "2027-06-06", nil, nil
-	for _, id := range crews {
-		portfolio.Crews = append(portfolio.Crews, Crew{ID: id, Trade: "mason", Calendar: "standard"})
-	}
-	for i := range hours {
-		portfolio.Tasks = append(portfolio.Tasks, Task{ID: fmt.Sprint("wall ", i), Project: "school", Trade: "mason", Hours: hours[i]})
-	}
-	return portfolio
-}
-
-// expectList checks one field of the report, both in JSON and typed. An empty list isn't null.
-func expectList(t *testing.T, portfolio Portfolio, field, want string) {
-	t.Helper()
-	reply, err := SimulateJSON(toJSON(portfolio))
-	expectEqual(t, err, nil)
-	for _, report := range [][]byte{reply, toJSON(mustSimulate(t, portfolio))} {
-		var fields map[string]json.RawMessage
-		expectEqual(t, json.Unmarshal(report, &fields), nil)
-		if got := string(fields[field]); got != want {
-			t.Errorf("%s is `%s`, want `%s`", field, got, want)
-		}
-	}
-}
 
 func TestCrewWithAMisspelledTradeIsPointedOut(t *testing.T) {
 	portfolio := masonry([]string{"A", "B"}, 80, 80)

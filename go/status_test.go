@@ -5,18 +5,6 @@ import (
 	"testing"
 )
 
-// resumed hands a report's statuses back, for a run that begins on the next day.
-func resumed(t *testing.T, portfolio Portfolio, report *Report) Portfolio {
-	t.Helper()
-	evening, err := report.LastDay.Time()
-	expectEqual(t, err, nil)
-	portfolio.FirstDay = DateOf(evening.AddDate(0, 0, 1))
-	for i, task := range report.Tasks {
-		portfolio.Tasks[i].Status = task.Status
-	}
-	return portfolio
-}
-
 func TestStatusesCanBeHandedStraightBack(t *testing.T) {
 	whole := mustSimulate(t, ministry(5, 1))
 	short := ministry(5, 1)
