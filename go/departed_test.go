@@ -2,7 +2,6 @@ package crewsim
 
 import (
 	"fmt"
-	"slices"
 	"testing"
 )
 
@@ -18,22 +17,26 @@ func afterTheDig() Portfolio {
 	return portfolio
 }
 
-func expectCurves(t *testing.T, portfolio Portfolio, want ...int) {
+func expectBothCurves(t *testing.T, project ProjectReport, want ...int) {
 	t.Helper()
-	project := mustSimulate(t, portfolio).Projects[0]
-	if !slices.Equal(project.ReportedHours, want) || !slices.Equal(project.TrueHours, want) {
-		t.Errorf("the curves are %v and %v, want %v", project.ReportedHours, project.TrueHours, want)
-	}
-	expectEqual(t, project.ReportedFinish, "2027-06-07")
-	expectEqual(t, project.TrueFinish, "2027-06-07")
+	expectEqual(t, project.ReportedHours, want)
+	expectEqual(t, project.TrueHours, want)
+}
+
+func expectBothFinishes(t *testing.T, project ProjectReport, want Date) {
+	t.Helper()
+	expectEqual(t, project.ReportedFinish, want)
+	expectEqual(t, project.TrueFinish, want)
 }
 
 func TestLastCrewOfATradeCanLeaveOnceItsWorkIsAccepted(t *testing.T) {
 	portfolio := afterTheDig()
-	expectCurves(t, portfolio, 24, 32)
+	report := mustSimulate(t, portfolio)
+	expectBothCurves(t, report.Projects[0], 24, 32)
+	expectBothFinishes(t, report.Projects[0], "2027-06-07")
 	expectList(t, portfolio, "unneeded_crews", `[]`)
 	expectList(t, portfolio, "unknown_crews", `["diggers"]`)
-	expectList(t, resumed(t, afterTheDig(), mustSimulate(t, portfolio)), "unknown_crews", `["diggers"]`)
+	expectList(t, resumed(t, portfolio, report), "unknown_crews", `["diggers"]`)
 
 	portfolio.Tasks[0].Status.AcceptedOn = ""
 	expectBothRefuse(t, portfolio, noDiggers)
@@ -46,7 +49,9 @@ func TestLastCrewOfATradeCanNotLeaveWhileItsWorkCouldBeReopened(t *testing.T) {
 	portfolio.Tasks = append(portfolio.Tasks,
 		Task{ID: "survey", Project: "school", Trade: "mason", Hours: 16, Status: accepted, Prerequisites: []string{"clearing"}},
 		Task{ID: "clearing", Project: "school", Trade: "mason", Hours: 16, Status: accepted})
-	expectCurves(t, portfolio, 56, 64)
+	project := mustSimulate(t, portfolio).Projects[0]
+	expectBothCurves(t, project, 56, 64)
+	expectBothFinishes(t, project, "2027-06-07")
 
 	portfolio.Tasks[3].Status.AcceptedOn = ""
 	expectBothRefuse(t, portfolio, noDiggers)
@@ -63,7 +68,9 @@ func TestOpenWorkIsFoundUnderALongChain(t *testing.T) {
 		portfolio.Tasks = append(portfolio.Tasks, Task{ID: id, Project: "school", Trade: "mason", Hours: 16, Status: accepted})
 	}
 	portfolio.Tasks[0].Prerequisites = []string{"0"}
-	expectCurves(t, portfolio, 16*length+24, 16*length+32)
+	project := mustSimulate(t, portfolio).Projects[0]
+	expectBothCurves(t, project, 16*length+24, 16*length+32)
+	expectBothFinishes(t, project, "2027-06-07")
 
 	portfolio.Tasks[len(portfolio.Tasks)-1].Status.AcceptedOn = ""
 	expectBothRefuse(t, portfolio, noDiggers)

@@ -6,6 +6,7 @@ import (
 	"encoding/json"
 	"errors"
 	"reflect"
+	"slices"
 	"testing"
 )
 
@@ -29,9 +30,7 @@ func expectBothRefuse(t *testing.T, portfolio Portfolio, message string) {
 	t.Helper()
 	_, err := Simulate(portfolio)
 	expectRefusal(t, err, message)
-	request, err := json.Marshal(portfolio)
-	expectEqual(t, err, nil)
-	_, err = SimulateJSON(request)
+	_, err = SimulateJSON(toJSON(portfolio))
 	expectRefusal(t, err, message)
 }
 
@@ -65,12 +64,13 @@ func toJSON(value any) []byte {
 	return text
 }
 
-// resumed hands a report's statuses back, for a run that begins on the next day.
+// resumed returns a copy of the portfolio that begins on the day after the report, from its statuses.
 func resumed(t *testing.T, portfolio Portfolio, report *Report) Portfolio {
 	t.Helper()
 	evening, err := report.LastDay.Time()
 	expectEqual(t, err, nil)
 	portfolio.FirstDay = DateOf(evening.AddDate(0, 0, 1))
+	portfolio.Tasks = slices.Clone(portfolio.Tasks)
 	for i, task := range report.Tasks {
 		portfolio.Tasks[i].Status = task.Status
 	}

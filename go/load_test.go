@@ -2,31 +2,9 @@ package crewsim
 
 import (
 	"fmt"
-	"sync"
 	"testing"
 	"time"
 )
-
-func TestGoroutinesGetTheSameReportsAsOneCaller(t *testing.T) {
-	var want [8]*Report
-	for seed := range want {
-		want[seed] = mustSimulate(t, ministry(2, uint64(seed)))
-	}
-	var group sync.WaitGroup
-	for caller := range 32 {
-		group.Add(1)
-		go func() {
-			defer group.Done()
-			seed := caller % len(want)
-			got, err := Simulate(ministry(2, uint64(seed)))
-			expectEqual(t, err, nil)
-			expectEqual(t, got, want[seed])
-			_, err = SimulateJSON(nil)
-			expectRefusal(t, err, "must be JSON, but is empty")
-		}()
-	}
-	group.Wait()
-}
 
 func TestTwentyThousandTasks(t *testing.T) {
 	portfolio := ministry(200, 1)

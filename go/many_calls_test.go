@@ -93,6 +93,21 @@ func peakMemory(t *testing.T) int {
 	return kilobytes << 10
 }
 
+func TestGoroutinesGetTheSameReportsAsOneCaller(t *testing.T) {
+	var want [8]*Report
+	for seed := range want {
+		want[seed] = mustSimulate(t, ministry(2, uint64(seed)))
+	}
+	atOnce(32, func(caller int) {
+		seed := caller % len(want)
+		got, err := Simulate(ministry(2, uint64(seed)))
+		expectEqual(t, err, nil)
+		expectEqual(t, got, want[seed])
+		_, err = SimulateJSON(nil)
+		expectRefusal(t, err, "must be JSON, but is empty")
+	})
+}
+
 // This has to be well over the 100 threads. slow/many_calls.sh gives it thousands.
 var crowdSize = flag.Int("callers", 600, "how many call at once in TestManyCallersNeedFewThreads")
 

@@ -6,11 +6,12 @@ import (
 )
 
 func TestStatusesCanBeHandedStraightBack(t *testing.T) {
-	whole := mustSimulate(t, ministry(5, 1))
-	short := ministry(5, 1)
+	portfolio := ministry(5, 1)
+	whole := mustSimulate(t, portfolio)
+	short := portfolio
 	short.LastDay = "2029-07-01"
 	first := mustSimulate(t, short)
-	second := mustSimulate(t, resumed(t, ministry(5, 1), first))
+	second := mustSimulate(t, resumed(t, portfolio, first))
 
 	expectEqual(t, first.IsComplete, false)
 	expectEqual(t, append(first.Inspections, second.Inspections...), whole.Inspections)
