@@ -27,20 +27,26 @@ func main() {
 }
 
 func forecast(out io.Writer, seed uint64) error {
-	report, err := crewsim.Simulate(samplePortfolio(seed))
+	portfolio := samplePortfolio(seed)
+	report, err := crewsim.Simulate(portfolio)
 	if err != nil {
 		return err
 	}
+	fromStart, err := outlooksOf(portfolio, runs)
+	if err != nil {
+		return err
+	}
+	fromToday, err := outlooksOf(sampleUnderWay(seed), runs)
+	if err != nil {
+		return err
+	}
+
 	table := tabwriter.NewWriter(out, 0, 0, 3, ' ', 0)
 	printFinishes(table, report)
 	printFailures(table, report)
 	printWaits(table, report)
-	if err := printOdds(table); err != nil {
-		return err
-	}
-	if err := printPromises(table); err != nil {
-		return err
-	}
+	printOdds(table, portfolio.Projects, fromStart)
+	printPromises(table, portfolio.Projects, fromToday)
 	return table.Flush()
 }
 
@@ -85,48 +91,21 @@ func printWaits(out io.Writer, report *crewsim.Report) {
 	fmt.Fprintf(out, "\nShorter days in the hot season cost %d crew hours.\n", heatLoss)
 }
 
-// One seed is only one possible future, so a date to plan by has to come from many.
-func printOdds(out io.Writer) error {
-	const unfinished crewsim.Date = "unfinished" // It sorts after every date.
-	finishes := map[string][]crewsim.Date{}
-	for seed := range uint64(runs) {
-		report, err := crewsim.Simulate(samplePortfolio(seed))
-		if err != nil {
-			return err
-		}
-		for _, project := range report.Projects {
-			finishes[project.ID] = append(finishes[project.ID], cmp.Or(project.TrueFinish, unfinished))
-		}
-	}
+func printOdds(out io.Writer, projects []crewsim.Project, outlooks map[string]outlook) {
 	fmt.Fprintf(out, "\nTrue finish over %d seeds\tAt best\tHalf by\t9 in 10 by\n", runs)
-	for _, project := range samplePortfolio(0).Projects {
-		dates := slices.Sorted(slices.Values(finishes[project.ID]))
-		fmt.Fprintf(out, "%s\t%s\t%s\t%s\n", project.ID, dates[0], dates[runs/2-1], dates[runs*9/10-1])
+	for _, project := range projects {
+		finishes := outlooks[project.ID]
+		fmt.Fprintf(out, "%s\t%s\t%s\t%s\n", project.ID, cmp.Or(finishes.atBest(), "unfinished"),
+			cmp.Or(finishes.percentile(50), "unfinished"), cmp.Or(finishes.percentile(90), "unfinished"))
 	}
-	return nil
 }
 
-// printPromises plays on from today's statuses, to see how often each contractor keeps its word.
-func printPromises(out io.Writer) error {
-	kept := map[string]int{}
-	for seed := range uint64(runs) {
-		report, err := crewsim.Simulate(sampleUnderWay(seed))
-		if err != nil {
-			return err
-		}
-		for _, project := range report.Projects {
-			if meets(project.TrueFinish, promises[project.ID]) {
-				kept[project.ID]++
-			}
-		}
-	}
+// printPromises shows how often each contractor keeps its word, going by today's statuses.
+func printPromises(out io.Writer, projects []crewsim.Project, outlooks map[string]outlook) {
 	fmt.Fprintf(out, "\nFrom the status on %s\tPromised\tTruly finished by then\n", today)
-	for _, project := range sampleUnderWay(0).Projects {
-		share := 100 * float64(kept[project.ID]) / runs
-		fmt.Fprintf(out, "%s\t%s\tin %.1f%% of %d seeds\n", project.ID, promises[project.ID], share, runs)
+	for _, project := range projects {
+		promised := promises[project.ID]
+		share := outlooks[project.ID].percentMeeting(promised)
+		fmt.Fprintf(out, "%s\t%s\tin %.1f%% of %d seeds\n", project.ID, promised, share, runs)
 	}
-	return nil
 }
-
-// A project that never finished has an empty date, which would sort before any promise.
-func meets(finish, promised crewsim.Date) bool { return finish != "" && finish <= promised }

@@ -3,18 +3,7 @@ package main
 import (
 	"log"
 	"os"
-	"testing"
-
-	"crewsim"
 )
-
-func TestPromiseIsMetOnItsDayButNotByUnfinishedWork(t *testing.T) {
-	for finish, want := range map[crewsim.Date]bool{"2027-09-29": true, "2027-09-30": true, "2027-10-01": false, "": false} {
-		if got := meets(finish, "2027-09-30"); got != want {
-			t.Errorf("a finish of %q: got %v, want %v", finish, got, want)
-		}
-	}
-}
 
 // This also pins what a seed means, so that a new build can't quietly change a saved forecast.
 func Example() {
