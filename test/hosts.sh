@@ -17,3 +17,10 @@ go mod init service
 go mod edit -require crewsim@v0.0.0 -replace "crewsim=$package"
 go mod vendor
 go test -mod=vendor -count=1 .
+
+# The README's example has to print what the README shows.
+first_block() { sed -n "/^\`\`\`$1\$/,\$p" "$package/../README.md" | sed '1d; /^```$/,$d'; }
+mkdir school
+first_block go > school/main.go
+go run -mod=vendor ./school > printed.txt
+first_block text | diff - printed.txt
