@@ -12,9 +12,10 @@ They hold from any status that isn't refused.
 7. The same portfolio and seed always get the same answer, however many call at once.
 8. No run is played that could take more than 11,001 days, that has a date before 1900, or in which a
    task could need a trade that no crew has.
-9. Of the crews that are free at its turn to pick, a task that works gets the same one with the outdoor
-   limit as without it, and keeps its last crew if no other could put in more hours. Where each trade's
-   crews share one calendar, how a tie is broken changes no date, curve, inspection or cause of waiting.
+9. From the same free crews, a task that works gets the same one with the outdoor limit as without it.
+   It never changes hands if, at its turn to pick, its last crew is free and could put in as many hours
+   as any other free crew. Where each trade's crews share one calendar, how a tie is broken changes no
+   date, curve, inspection or cause of waiting.
 10. Stop an unfinished run on any evening, and start another the next day from its statuses, with all
     else the same. Together they give exactly the unbroken run's days, inspections, curves and final
     statuses.
